@@ -1,0 +1,31 @@
+// A puzzle is a complete working belt, with most of its letters hidden.
+import ./belt { Belt, place_count }
+import ./travelers { Traveler, reads_a_word }
+
+// `printed` has the letters that the player starts with. Only `Puzzle.of` can make a Puzzle.
+pub type Puzzle {
+  pub readonly travelers: List<Traveler>,
+  pub readonly solution: Belt,
+  pub readonly printed: Belt,
+}
+  claim every place in 0..place_count { @solution[place] is not none }
+  claim every traveler in @travelers { reads_a_word(traveler, @solution) }
+  claim every place in 0..place_count {
+    @printed[place] is none or @printed[place] == @solution[place]
+  }
+  // No suitcase is left that nobody looks at.
+  claim every place in 0..place_count {
+    any traveler in @travelers { traveler.route().has(place) }
+  }
+
+// Returns none unless the solution works, and the printed letters come from it.
+pub fn Puzzle.of(take travelers: List<Traveler>, solution: Belt, printed: Belt) -> Puzzle? {
+  if travelers.any(traveler => traveler.mood(solution) != :satisfied) { return none }
+  for place in 0..place_count {
+    if solution[place] is none { return none }
+    if printed[place] is not none and printed[place] != solution[place] { return none }
+    if not travelers.any(traveler => traveler.route().has(place)) { return none }
+  }
+
+  Puzzle { travelers, solution, printed }
+}

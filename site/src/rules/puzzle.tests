@@ -1,0 +1,28 @@
+import ./belt { parse_belt }
+import ./travelers { Traveler }
+
+// They read CORAL, KAZOO and CROATIA.
+const three: List<Traveler> = [
+  Traveler { start: 4, interval: 2, length: 5, subject: :color },
+  Traveler { start: 7, interval: 3, length: 5, subject: :instrument },
+  Traveler { start: 11, interval: 4, length: 7, subject: :country },
+]
+
+const working = parse_belt("ZTROCIOKRAACL")
+
+// A puzzle for other files' tests. Its travelers start with ..R.L, ..ZO. and C...T.. to go on.
+pub fn sample() -> Puzzle {
+  Puzzle.of(three, working, parse_belt("ZT.O....R..CL")) else panic("the sample was refused")
+}
+
+expect sample().solution == working
+
+test "a belt that doesn't work isn't a puzzle" {
+  broken = parse_belt(each("ZTROCIOKRAACX", "ZTROCIOKRAAC."))
+  expect Puzzle.of(three, broken, parse_belt("")) is none
+}
+
+test "nor is one with a misprint, or with a suitcase that nobody reads" {
+  expect Puzzle.of(three, working, parse_belt("A")) is none
+  expect Puzzle.of(three[..2], working, parse_belt("")) is none
+}
