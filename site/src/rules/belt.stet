@@ -7,6 +7,7 @@ pub type Place = Int where 0 <= it < place_count
 pub type Letter = u8 where 'A' <= it <= 'Z'
 pub type Belt = [Letter?; place_count]
 
+pub const all_places: List<Place> = List.filled_by(place_count, place => place)
 pub const blank_belt: Belt = [none; place_count]
 
 // Returns the place that's this many steps clockwise from another.

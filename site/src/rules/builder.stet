@@ -1,6 +1,6 @@
 // Builds a puzzle. It letters a whole belt first, a word at a time, and then hides most of it.
 import random { Rng }
-import ./belt { Belt, Letter, Place, blank_belt, place_count }
+import ./belt { Belt, Letter, Place, all_places, blank_belt, place_count }
 import ./puzzle { Puzzle }
 import ./solver
 import ./subjects { Subject }
@@ -96,10 +96,9 @@ fn Draft.has_room_for(self, route: [Place], recipe: Recipe) -> Bool {
 
 // Picks letters to print that leave just one solution, and give nobody their whole word.
 fn choose_printed(draft: Draft, recipe: Recipe, edit rng: Rng) -> Belt? {
-  places = List.filled_by(place_count, place => place)
   for _ in 0..printings_per_belt {
     var printed = blank_belt
-    for place in rng.sample(places, recipe.printed) { printed[place] = draft.belt[place] }
+    for place in rng.sample(all_places, recipe.printed) { printed[place] = draft.belt[place] }
     if draft.travelers.any(traveler => traveler.mood(printed) == :satisfied) { continue }
     if solver.has_one_solution(draft.travelers, printed, recipe.patience) { return printed }
   }

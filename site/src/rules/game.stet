@@ -1,0 +1,113 @@
+// A puzzle that's being played.
+import ./belt { Belt, Place, all_places, place_count }
+import ./puzzle { Puzzle }
+import ./travelers { Mood, reads_a_word }
+
+// `printed` has the letters that can't be changed, which are the puzzle's own and any hints.
+// `is_home` has an entry for each of the puzzle's travelers.
+pub type Game {
+  pub readonly puzzle: Puzzle,
+  pub readonly letters: Belt,
+  pub readonly printed: Belt,
+  pub readonly is_home: List<Bool>,
+}
+  // A printed letter is right, and stays on its suitcase.
+  claim every place in 0..place_count {
+    @printed[place] is none
+      or (@printed[place] == @puzzle.solution[place] and @letters[place] == @printed[place])
+  }
+  claim @is_home.size == @puzzle.travelers.size
+  // Nobody is at home unless the belt, as it is now, reads a word to them.
+  claim every who in 0..@is_home.size {
+    if @is_home[who] { reads_a_word(@puzzle.travelers[who], @letters) }
+  }
+
+pub fn Game.new(take puzzle: Puzzle) -> Game {
+  is_home = List.filled(puzzle.travelers.size, false)
+  Game { letters: puzzle.printed, printed: puzzle.printed, is_home, puzzle }
+}
+
+pub fn Game.mood(self, who: Int) -> Mood { @puzzle.travelers[who].mood(@letters) }
+
+// Whether every reading works, so that running the belt would send everyone home.
+pub fn Game.is_ready(self) -> Bool {
+  @puzzle.travelers.all(traveler => traveler.mood(@letters) == :satisfied)
+}
+
+pub fn Game.is_won(self) -> Bool {
+  // Pleasing the travelers one at a time isn't enough. Their words have to be there all at once.
+  claim if result {
+    every traveler in @puzzle.travelers { reads_a_word(traveler, @letters) }
+  }
+
+  @is_home.all(is_home => is_home)
+}
+
+pub fn Game.hints(self) -> List<Place> {
+  all_places.filter(place => @printed[place] != @puzzle.printed[place])
+}
+
+// Puts these letters on the suitcases that aren't printed. Anyone whose word that spoils comes
+// back.
+pub fn Game.reletter(edit self, wanted: Belt) {
+  claim every place in 0..place_count {
+    if @printed[place] is none { @letters[place] == wanted[place] }
+  }
+
+  claim every who in 0..@is_home.size {
+    @is_home[who] == (old @is_home[who] and reads_a_word(@puzzle.travelers[who], @letters))
+  }
+
+  letters = overlay(@printed, wanted)
+  @is_home = List.filled_by(@is_home.size, who => {
+    @is_home[who] and @puzzle.travelers[who].mood(letters) == :satisfied
+  })
+
+  @letters = letters
+}
+
+// This is what comes of running the belt.
+pub fn Game.send_home(edit self) {
+  claim every who in 0..@is_home.size {
+    @is_home[who] == reads_a_word(@puzzle.travelers[who], @letters)
+  }
+
+  claim @letters == old @letters
+
+  @is_home = @puzzle.travelers.map(traveler => traveler.mood(@letters) == :satisfied)
+}
+
+// The first of these places whose letter is missing or wrong, or else any such place.
+pub fn Game.place_to_hint(self, preferred: [Place]) -> Place? {
+  (preferred + all_places).first_where(place => @letters[place] != @puzzle.solution[place])
+}
+
+pub fn Game.print_hint(edit self, place: Place) {
+  var wanted = copy @letters
+  wanted[place] = @puzzle.solution[place]
+  @reletter(wanted)
+  @printed[place] = wanted[place]
+}
+
+fn overlay(top: Belt, beneath: Belt) -> Belt {
+  claim every place in 0..place_count {
+    result[place] == if top[place] is none { beneath[place] } else { top[place] }
+  }
+
+  var shown = beneath
+  for place in 0..place_count {
+    if top[place] is not none { shown[place] = top[place] }
+  }
+
+  shown
+}
+
+// No mistake and no hint can leave a game that's impossible to finish.
+pub proof fn can_always_be_won(game: Game) { claim finished(game).is_won() }
+
+spec fn finished(game: Game) -> Game {
+  var played = game
+  played.reletter(game.puzzle.solution)
+  played.send_home()
+  played
+}
