@@ -1,5 +1,5 @@
 // A puzzle is a complete working belt, with most of its letters hidden.
-import ./belt { Belt, place_count }
+import ./belt { Belt, Place, place_count }
 import ./travelers { Traveler, reads_a_word }
 
 // `printed` has the letters that the player starts with. Only `Puzzle.of` can make a Puzzle.
@@ -28,4 +28,9 @@ pub fn Puzzle.of(take travelers: List<Traveler>, solution: Belt, printed: Belt) 
   }
 
   Puzzle { travelers, solution, printed }
+}
+
+// The indexes of the travelers who read a suitcase.
+pub fn Puzzle.readers_of(self, place: Place) -> List<Int> {
+  List.filled_by(@travelers.size, who => who).filter(who => @travelers[who].route().has(place))
 }
