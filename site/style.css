@@ -43,3 +43,7 @@
   margin: 0 auto;
   padding: 0.5rem 1.5rem;
 }
+
+.desk { display: flex; flex-direction: column; gap: 0.75rem; padding-block: 0.75rem }
+
+#terminal { outline: none }

@@ -1,8 +1,3 @@
-// The page opens on a puzzle with these three travelers. Suitcases 3 and 7 to 11 are printed.
-//
-//   Ada   starts at 3,  every 4th:  3 7 11 2 6 10   BREEZE
-//   Bo    starts at 9,  every 2nd:  9 11 13 2 4     YEMEN
-//   Cleo  starts at 12, every 3rd:  12 2 5 8 11 1   HELMET
 import test_tabs { css, open_tab }
 
 with test_tabs

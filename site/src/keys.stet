@@ -1,0 +1,44 @@
+// What the keys of a real keyboard do.
+import widgets/shortcuts { Command }
+import ./play
+import ./rules/belt { letter_of }
+
+pub type KeyAction = back | forward | previous_traveler | next_traveler | erase | go_on
+
+pub const commands: List<Command<KeyAction>> = [
+  Command { id: :back, label: "Previous letter", keys: "left" },
+  Command { id: :forward, label: "Next letter", keys: "right" },
+  Command { id: :previous_traveler, label: "Previous traveler", keys: "up" },
+  Command { id: :next_traveler, label: "Next traveler", keys: "down" },
+  Command { id: :erase, label: "Erase", keys: "backspace" },
+  Command { id: :go_on, label: "Next unfinished word, or run a finished belt", keys: "enter" },
+]
+
+var listener = shortcuts.Listener()
+
+pub fn press(event: KeyEvent) {
+  // Enter belongs to a button while that has the focus.
+  if event.key == "Enter" and not Window.find("button:focus", "type").is_empty() { return }
+
+  if @listener.press(event, commands) is some(wanted) {
+    perform(wanted)
+  } else if letter_of(event.key) is some(letter) and not (event.ctrl or event.meta or event.alt) {
+    play.type_letter(letter)
+  } else {
+    return
+  }
+
+  // Otherwise Enter, after a word, would press whichever button was last clicked.
+  Window.focus("terminal")
+}
+
+fn perform(wanted: KeyAction) {
+  match wanted {
+    :back => play.step_cursor(-1)
+    :forward => play.step_cursor(1)
+    :previous_traveler => play.turn_cursor(-1)
+    :next_traveler => play.turn_cursor(1)
+    :erase => play.backspace()
+    :go_on => play.go_on()
+  }
+}

@@ -1,0 +1,52 @@
+import test_tabs { css, open_tab }
+import ./helpers { opening_belt, shown_belt, shown_readings, solved_belt, type_words, verdicts }
+
+with test_tabs
+
+test "the board says what each traveler wants and reads" {
+  tab = open_tab("/")
+  expect tab.texts(css(".board .wish")) == ["a weather word", "a country", "something to wear"]
+  expect tab.texts(css(".board .habit"))
+    == ["Ada · every 4th from 3", "Bo · every 2nd from 9", "Cleo · every 3rd from 12"]
+  expect shown_readings(tab) == ["BRE..E", "YE...", "...ME."]
+  expect tab.attribute(css(".board .who-2 .cell:last-child"), "data-place") == "1"
+}
+
+test "a typed word goes on the belt, and into every reading that crosses it" {
+  tab = open_tab("/")
+  type_words(tab, "breeze")
+  expect shown_belt(tab) == ".EB..ZRMYEE.."
+  expect shown_readings(tab) == ["BREEZE", "YE.E.", ".E.ME."]
+  expect verdicts(tab) == ["ready", "1 word fits", "1 word fits"]
+}
+
+test "a wrong letter leaves just its own readers stuck, until it's erased" {
+  tab = open_tab("/")
+  tab.click("Suitcase 13")
+  tab.press("x")
+  expect verdicts(tab) == ["1 word fits", "stuck", "1 word fits"]
+  expect tab.texts(css(".bubble")) == ["weather?", "stuck!", "clothing?"]
+  tab.press("backspace")
+  expect verdicts(tab) == ["1 word fits", "1 word fits", "1 word fits"]
+}
+
+test "Enter goes on to the next unfinished word, even after a click on a button" {
+  tab = open_tab("/")
+  tab.click(css(".board .who-1 .about"))
+  type_words(tab, "yemen helmet breeze")
+  expect shown_belt(tab) == solved_belt
+}
+
+test "the arrows move the cursor, whose suitcase is marked in every word" {
+  tab = open_tab("/")
+  for key in ["up", "up", "down", "right", "right", "left"] { tab.press(key) }
+  expect tab.attribute(css(".board .current"), "aria-label")
+    == "Cleo's letter 2, on suitcase 2: blank"
+  expect tab.count(css(".board .linked")) == 3
+}
+
+test "digits and the browser's shortcuts type nothing" {
+  tab = open_tab("/")
+  for key in ["7", "ctrl+c", "alt+d", "meta+l"] { tab.press(key) }
+  expect shown_belt(tab) == opening_belt
+}

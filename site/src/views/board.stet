@@ -1,0 +1,59 @@
+// The list of travelers, with what each one reads laid out in a straight line.
+import icons { Icon }
+import ../play
+import ../rules/cursor { Cursor }
+import ../rules/travelers { Traveler }
+import ./wording
+
+pub view Board() {
+  <ol class="board" aria-label="Travelers">
+    for who, traveler in play.game.puzzle.travelers key who {
+      <li><TravelerCard who={who} traveler={traveler}/></li>
+    }
+  </ol>
+}
+
+pub view TravelerCard(who: Int, traveler: Traveler) {
+  live name = wording.name(play.flight, who)
+  live mood = traveler.mood(play.game.letters)
+  live is_selected = who == play.cursor.who
+
+  <div class="traveler who-{who} {@mood.name}" class.selected={@is_selected}>
+    <button class="about plain" aria-pressed={@is_selected} on.click={play.select(who)}>
+      <strong class="wish">{traveler.subject.wish}</strong>
+      <small class="habit">"{@name} · every {wording.ordinal(traveler.interval)} from {traveler.start + 1}"</small>
+    </button>
+    <div class="reading">
+      for position, place in traveler.route() key position {
+        <Cell at={Cursor { who, position }} place={place} reader={@name}/>
+      }
+    </div>
+    <span class="verdict">
+      match @mood {
+        :waiting => <Prospects count={traveler.fitting_words(play.game.letters).size}/>
+        :stuck => { <Icon name={icons.circle_x}/> "stuck" }
+        :satisfied => { <Icon name={icons.check}/> "ready" }
+      }
+    </span>
+  </div>
+}
+
+view Prospects(count: Int) {
+  <b>"{count} "</b>
+  if count == 1 { "word fits" } else { "words fit" }
+}
+
+view Cell(at: Cursor, place: Int, reader: Str) {
+  live letter = play.game.letters[place]
+
+  <button
+    class="cell plain"
+    class.printed={play.game.printed[place] is not none}
+    class.linked={place == play.cursor.place(play.game)}
+    class.current={at == play.cursor}
+    data-place={place + 1}
+    aria-label="{reader}'s letter {at.position + 1}, on suitcase {place + 1}: {wording.letter_or(@letter, "blank")}"
+    tabindex="-1"
+    on.click={play.select(at.who, position: at.position)}
+  >{wording.letter_or(@letter, "")}</button>
+}
