@@ -10,14 +10,19 @@ pub const solved_belt = "TEBNLZRMYEEHM"
 
 // Presses a key for each letter, and Enter for each space.
 pub fn type_words(tab: BrowserTab, words: Str) {
-  for key in words.chars { tab.press(if key == ' ' { "enter" } else { "{key}" }) }
+  for key in words.chars {
+    tab.press(if key == ' ' { "enter" } else { "{key}" })
+  }
 }
 
 // The letters that are drawn on the suitcases, with a dot for each blank.
 pub fn shown_belt(tab: BrowserTab) -> Text { dotted(tab.texts(css(".suitcase"))) }
 
 pub fn shown_readings(tab: BrowserTab) -> List<Text> {
-  List.filled_by(tab.count(css(".board li")), who => dotted(tab.texts(css(".board .who-{who} .cell"))))
+  List.filled_by(
+    tab.count(css(".board li")),
+    who => dotted(tab.texts(css(".board .who-{who} .cell"))),
+  )
 }
 
 pub fn verdicts(tab: BrowserTab) -> List<Text> { tab.texts(css(".board .verdict")) }

@@ -3,11 +3,24 @@ import ./rules/belt { Belt, Letter, Place }
 import ./rules/cursor { Cursor }
 import ./rules/flights { first_flight }
 import ./rules/game { Game }
+import ./rules/running
+
+// What has just happened that the player should be told about.
+pub type News = nothing | ran | came_back(List<Int>)
+
+const milliseconds_a_step = 260.0
 
 pub var flight = first_flight
 pub var game = Game(@flight.puzzle())
 pub var cursor = Cursor {}
+pub var news = News.nothing
 
+// How many places the belt has moved, while it's running.
+pub var moved: F64? = none
+
+pub live step = @moved?.floor().to_int()
+pub live is_running = @moved is not none
+pub live can_edit = not @is_running and not @game.is_won()
 pub live traveler = @cursor.traveler(@game)
 
 pub fn select(who: Int, position: Int = 0) { @cursor = Cursor { who, position } }
@@ -18,10 +31,59 @@ pub fn step_cursor(steps: Int) { @cursor.step(@game, steps) }
 
 pub fn turn_cursor(steps: Int) { @cursor.turn(@game, steps) }
 
-pub fn go_on() { @cursor.turn_to_unsatisfied(@game) }
+pub fn go_on() {
+  if @game.is_ready() { run_belt() } else { @cursor.turn_to_unsatisfied(@game) }
+}
 
-pub fn type_letter(letter: Letter) { reletter(@cursor.type_letter(@game, letter)) }
+pub fn type_letter(letter: Letter) {
+  if @can_edit { reletter(@cursor.type_letter(@game, letter)) }
+}
 
-pub fn backspace() { reletter(@cursor.backspace(@game)) }
+pub fn backspace() {
+  if @can_edit { reletter(@cursor.backspace(@game)) }
+}
 
-fn reletter(letters: Belt) { @game.reletter(letters) }
+fn reletter(letters: Belt) {
+  before = copy @game
+  @game.reletter(letters)
+  after_edit(before)
+}
+
+fn after_edit(before: Game) {
+  returned = before.gone_home().filter(who => not @game.is_home[who])
+  @news = if returned.is_empty() { :nothing } else { :came_back(returned) }
+}
+
+pub action run_belt() {
+  skip if running
+
+  if @game.is_won() { return }
+  if not Window.matches_media("(prefers-reduced-motion: reduce)") { await move_belt() }
+  finish_run()
+}
+
+pub fn skip_run() {
+  run_belt.stop()
+  finish_run()
+}
+
+fn move_belt() {
+  total = F64(running.steps_in_run(@game.puzzle.travelers))
+  @moved = 0.0
+  var places = 0.0
+  var last_frame = await Window.next_frame()
+  while places < total {
+    @moved = places
+    now = await Window.next_frame()
+
+    // A hidden tab gets no frames, and the run should still be there when the player comes back.
+    places += min(now - last_frame, 100.0) / milliseconds_a_step
+    last_frame = now
+  }
+}
+
+fn finish_run() {
+  @moved = none
+  @game.send_home()
+  @news = :ran
+}

@@ -43,6 +43,8 @@ pub fn Game.is_won(self) -> Bool {
   @is_home.all(is_home => is_home)
 }
 
+pub fn Game.gone_home(self) -> List<Int> { @puzzle.everyone().filter(who => @is_home[who]) }
+
 pub fn Game.hints(self) -> List<Place> {
   all_places.filter(place => @printed[place] != @puzzle.printed[place])
 }

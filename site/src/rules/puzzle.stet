@@ -30,7 +30,9 @@ pub fn Puzzle.of(take travelers: List<Traveler>, solution: Belt, printed: Belt) 
   Puzzle { travelers, solution, printed }
 }
 
-// The indexes of the travelers who read a suitcase.
+// A traveler is known by their index, which is called `who` throughout.
+pub fn Puzzle.everyone(self) -> List<Int> { List.filled_by(@travelers.size, who => who) }
+
 pub fn Puzzle.readers_of(self, place: Place) -> List<Int> {
-  List.filled_by(@travelers.size, who => who).filter(who => @travelers[who].route().has(place))
+  @everyone().filter(who => @travelers[who].route().has(place))
 }

@@ -16,12 +16,14 @@ pub view Board() {
 pub view TravelerCard(who: Int, traveler: Traveler) {
   live name = wording.name(play.flight, who)
   live mood = traveler.mood(play.game.letters)
-  live is_selected = who == play.cursor.who
+  live is_selected = play.can_edit and who == play.cursor.who
 
   <div class="traveler who-{who} {@mood.name}" class.selected={@is_selected}>
     <button class="about plain" aria-pressed={@is_selected} on.click={play.select(who)}>
       <strong class="wish">{traveler.subject.wish}</strong>
-      <small class="habit">"{@name} · every {wording.ordinal(traveler.interval)} from {traveler.start + 1}"</small>
+      <small class="habit">
+        "{@name} · every {wording.ordinal(traveler.interval)} from {traveler.start + 1}"
+      </small>
     </button>
     <div class="reading">
       for position, place in traveler.route() key position {
@@ -32,6 +34,7 @@ pub view TravelerCard(who: Int, traveler: Traveler) {
       match @mood {
         :waiting => <Prospects count={traveler.fitting_words(play.game.letters).size}/>
         :stuck => { <Icon name={icons.circle_x}/> "stuck" }
+        :satisfied if play.game.is_home[who] => { <Icon name={icons.house}/> "home" }
         :satisfied => { <Icon name={icons.check}/> "ready" }
       }
     </span>
@@ -49,11 +52,13 @@ view Cell(at: Cursor, place: Int, reader: Str) {
   <button
     class="cell plain"
     class.printed={play.game.printed[place] is not none}
-    class.linked={place == play.cursor.place(play.game)}
-    class.current={at == play.cursor}
+    class.linked={play.can_edit and place == play.cursor.place(play.game)}
+    class.current={play.can_edit and at == play.cursor}
     data-place={place + 1}
     aria-label="{reader}'s letter {at.position + 1}, on suitcase {place + 1}: {wording.letter_or(@letter, "blank")}"
     tabindex="-1"
     on.click={play.select(at.who, position: at.position)}
-  >{wording.letter_or(@letter, "")}</button>
+  >
+    {wording.letter_or(@letter, "")}
+  </button>
 }

@@ -32,8 +32,24 @@
 .satisfied .bubble { fill: var(--good) }
 :is(.selected, .stuck, .satisfied) .bubble text { fill: var(--ink) }
 
+/* Someone who leaves takes their suitcase, and their word stays where they stood. */
+.luggage { fill: #a8563f; stroke: #d99a6c; stroke-width: 2.5; stroke-linejoin: round; opacity: 0 }
+.gone .luggage { opacity: 1 }
+.gone .walker { translate: 90px 0; opacity: 0 }
+.gone .walker.leftward { translate: -90px 0 }
+.gone .ground, .gone .bubble path { opacity: 0 }
+.gone .bubble { fill: var(--who); transform: translate(0, 0) }
+
 @media (prefers-reduced-motion: no-preference) {
-  .waiting .head { animation: nod-off 7s ease-in-out infinite }
+  .waiting:not(.counting) .head { animation: nod-off 7s ease-in-out infinite }
+  .gone .walker { transition: translate 1.6s 0.4s linear, opacity 0.7s 1.2s }
+  .gone .person { animation: stride 0.2s 10 alternate ease-out }
+  .gone .ground, .gone .bubble path { transition: opacity 0.3s 0.5s }
+  .gone .bubble { transition: transform 0.6s 1.3s, fill 0.6s 1.3s }
+}
+
+@keyframes stride {
+  to { transform: translateY(-7px) rotate(3deg) }
 }
 
 @keyframes nod-off {

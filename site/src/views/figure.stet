@@ -1,6 +1,7 @@
 // A traveler who stands at their starting place, with a speech bubble.
 import ../play
 import ../rules/belt { spell }
+import ../rules/running
 import ../rules/travelers { Mood, Traveler }
 import ./ring
 import ./wording
@@ -8,9 +9,16 @@ import ./wording
 const standing_radius = 347.0
 
 pub view WaitingTraveler(who: Int, traveler: Traveler) {
-  live mood = traveler.mood(play.game.letters)
   live spot = ring.point(F64(traveler.start), standing_radius)
+
+  // While the belt runs, a traveler makes up their mind only once their last suitcase has gone by.
+  live is_counting =
+    not play.game.is_home[who] and play.step is some(step) and step <= running.last_step(traveler)
+  live mood = if @is_counting { Mood.waiting } else { traveler.mood(play.game.letters) }
+  live has_left = play.game.is_home[who] or (play.is_running and @mood == :satisfied)
   live says: Text = match @mood {
+    :waiting if @is_counting =>
+      spell(running.noticed(traveler, play.game.letters, play.step else 0))
     :waiting => "{traveler.subject.label}?"
     :stuck => "stuck!"
     :satisfied => spell(traveler.reading(play.game.letters))
@@ -19,7 +27,9 @@ pub view WaitingTraveler(who: Int, traveler: Traveler) {
   // The list of travelers says all of this in words.
   <g
     class="figure who-{who} {@mood.name}"
-    class.selected={who == play.cursor.who}
+    class.selected={play.can_edit and who == play.cursor.who}
+    class.counting={@is_counting}
+    class.gone={@has_left}
     role="presentation"
     aria-hidden="true"
     on.click={play.select(who)}
@@ -31,7 +41,9 @@ pub view WaitingTraveler(who: Int, traveler: Traveler) {
     />
     <g class="spot" transform="translate({@spot.pair()})">
       <ellipse class="ground" cy="44" rx="30" ry="8"/>
-      <Person looks={wording.person(play.flight, who)} mood={@mood}/>
+      <g class="walker" class.leftward={@spot.x < 0.0}>
+        <Person looks={wording.person(play.flight, who)} mood={@mood}/>
+      </g>
       <Bubble says={@says} is_above={@spot.y < 100.0}/>
     </g>
   </g>
@@ -53,6 +65,7 @@ view Person(looks: Int, mood: Mood) {
     <path class="legs" d="M -7 20 v 21 h -4 M 7 20 v 21 h 4"/>
     <path class="coat" d="M -17 25 v -22 q 0 -15 17 -15 q 17 0 17 15 v 22 Z"/>
     <path class="seam" d="M -8 -10 l 8 12 l 8 -12 M 0 2 v 23"/>
+    <path class="luggage" d="M -36 24 h 26 v 19 h -26 Z M -27 24 v -6 h 9 v 6"/>
     <path class="arms" d={arms(mood)}/>
     <g class="head" style.animation-delay="{-(looks % 7)}s">
       <circle class="skin" cy="-27" r="18"/>

@@ -11,31 +11,45 @@ pub view Island() {
   <g aria-hidden="true">
     <circle class="island" r="168"/>
     for who, traveler in play.game.puzzle.travelers key who {
-      <g class="route who-{who}" class.selected={who == play.cursor.who}>
-        for from in traveler.route()[..traveler.length - 1] {
-          <Hop from={from} interval={traveler.interval}/>
+      <g class="route who-{who}">
+        for position, from in traveler.route()[..traveler.length - 1] key position {
+          <Hop
+            from={from}
+            interval={traveler.interval}
+            is_lit={is_lit(who, (position + 1) * traveler.interval)}
+          />
         }
       </g>
     }
     for place in all_places {
       <g
         class="place"
-        class.noticed={play.traveler.route().has(place)}
-        class.start={place == play.traveler.start}
+        class.noticed={play.can_edit and play.traveler.route().has(place)}
+        class.start={play.can_edit and place == play.traveler.start}
         transform="translate({ring.point(F64(place), number_radius).pair()})"
       >
         <circle r="15"/>
         <text>{place + 1}</text>
       </g>
     }
-    <text class="caption" y="-34">"every"</text>
-    <text class="interval">{wording.ordinal(play.traveler.interval)}</text>
-    <text class="caption" y="32">"suitcase"</text>
+    if play.can_edit {
+      <text class="caption" y="-34">"every"</text>
+      <text class="interval">{wording.ordinal(play.traveler.interval)}</text>
+      <text class="caption" y="32">"suitcase"</text>
+    }
   </g>
 }
 
+// A run lights each hop at the step where it ends, and a won game leaves them all lit.
+fn is_lit(who: Int, ending_step: Int) -> Bool {
+  match play.step {
+    some(step) => ending_step <= step
+    none => who == play.cursor.who or play.game.is_won()
+  }
+}
+
 // A curve that dips toward the center, with an arrowhead halfway along it.
-view Hop(from: Place, interval: Interval) {
+view Hop(from: Place, interval: Interval, is_lit: Bool) {
   live halfway = F64(from) + F64(interval) / 2.0
   live start = ring.point(F64(from), number_radius)
   live end = ring.point(F64(from + interval), number_radius)
@@ -45,9 +59,10 @@ view Hop(from: Place, interval: Interval) {
     y: (@start.y + 2.0 * @pull.y + @end.y) / 4.0,
   }
 
-  <path class="hop" d="M {@start.pair()} Q {@pull.pair()} {@end.pair()}"/>
+  <path class="hop" class.lit={is_lit} d="M {@start.pair()} Q {@pull.pair()} {@end.pair()}"/>
   <path
     class="arrow"
+    class.lit={is_lit}
     d="M -7 -8 L 9 0 L -7 8 Z"
     transform="translate({@middle.pair()}) rotate({ring.degrees(@halfway)})"
   />

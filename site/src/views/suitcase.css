@@ -14,6 +14,7 @@
 .glow { fill: transparent; stroke: transparent; stroke-width: 4; transition: stroke 0.15s, fill 0.15s }
 .suitcase:hover .glow { fill: #fff3 }
 .noticed .glow { stroke: var(--who) }
+.suitcase.watched .glow { fill: var(--who); stroke: var(--who); transition: none }
 .suitcase.current .glow { fill: white; stroke-width: 7 }
 
 .tag circle { fill: var(--paper); stroke: #0005; stroke-width: 1.5 }

@@ -1,5 +1,6 @@
 import ../play
-import ../rules/belt { Place }
+import ../rules/belt { Place, place_after }
+import ../rules/running
 import ./ring
 import ./wording
 
@@ -8,13 +9,15 @@ const belt_radius = 221.0
 pub view Suitcase(place: Place) {
   live letter = play.game.letters[place]
   live is_printed = play.game.printed[place] is not none
-  live angle = ring.degrees(F64(place))
+  live watcher = play.game.puzzle.everyone().first_where(who => is_looking_at(who, place))
+  live angle = ring.degrees(F64(place) - (play.moved else 0.0))
 
   <g
-    class="suitcase leather-{place % 5}"
+    class="suitcase leather-{place % 5} who-{@watcher else play.cursor.who}"
+    class.watched={@watcher is not none}
     class.printed={@is_printed}
-    class.noticed={play.traveler.route().has(place)}
-    class.current={place == play.cursor.place(play.game)}
+    class.noticed={play.can_edit and play.traveler.route().has(place)}
+    class.current={play.can_edit and place == play.cursor.place(play.game)}
     transform="rotate({@angle.to_fixed(2)}) translate(0 {-belt_radius})"
     role="button"
     aria-label="Suitcase {place + 1}"
@@ -33,6 +36,13 @@ pub view Suitcase(place: Place) {
       <text>{wording.letter_or(@letter, "")}</text>
     </g>
   </g>
+}
+
+// Whether the running belt has just brought this suitcase to a traveler who notices it.
+fn is_looking_at(who: Int, place: Place) -> Bool {
+  step = play.step else return false
+  traveler = play.game.puzzle.travelers[who]
+  running.notices(traveler, step) and place_after(traveler.start, step) == place
 }
 
 // Straps, ribs, corner guards or a zip.

@@ -13,6 +13,13 @@ pub fn person(flight: Flight, who: Int) -> Int { flight.index() * 7 + who }
 
 pub fn name(flight: Flight, who: Int) -> Text { names[person(flight, who) % names.size] }
 
+// Gives "Ada", "Ada and Bo" or "Ada, Bo and Cleo".
+pub fn names_of(flight: Flight, group: [Int]) -> Text {
+  var listed = group.map(who => name(flight, who))
+  last = listed.pop() else return "nobody"
+  if listed.is_empty() { last } else { "{listed.join(", ")} and {last}" }
+}
+
 pub table ordinal(interval: Interval) -> Str {
   2 => "2nd"
   3 => "3rd"

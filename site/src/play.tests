@@ -1,0 +1,65 @@
+import test_tabs { css, open_tab, wait }
+import ./helpers { opening_belt, shown_belt, solved_belt, type_words, verdicts }
+
+with test_tabs
+
+test "each traveler reads the suitcases as they pass, and then everyone goes home" {
+  tab = open_tab("/")
+  type_words(tab, "breeze yemen helmet")
+  expect tab.is_visible("Every reading works. Run the belt!")
+  tab.press("enter")
+
+  // That's six and a half steps, so suitcase 9 has just passed Ada, who stands at 55 degrees.
+  wait(1700ms)
+  expect tab.texts(css(".bubble")) == ["BR", "YEME", "HEL"]
+  expect tab.attribute(css("[aria-label='Suitcase 9']"), "transform")?.starts_with("rotate(4")
+    == true
+  expect tab.texts(css(".suitcase.watched")) == ["E", "L"]
+  expect tab.count(css(".hop.lit")) == 1 + 3 + 2
+  wait(1s)
+  expect tab.texts(css(".gone .bubble")) == ["YEMEN"]
+  wait(5s)
+  expect verdicts(tab) == ["home", "home", "home"] and tab.is_visible("Everyone has gone home.")
+  expect tab.attribute(css("[aria-label='Suitcase 9']"), "transform")?.starts_with("rotate(221.54)")
+    == true
+
+  tab.press("backspace")
+  expect shown_belt(tab) == solved_belt
+}
+
+test "a traveler who went home comes back if their word is spoiled" {
+  tab = open_tab("/")
+  type_words(tab, "breeze ")
+  tab.click("Run the belt")
+  wait(8s)
+  expect verdicts(tab) == ["home", "1 word fits", "1 word fits"]
+  expect tab.has_text(css(".announcement"), "Ada went home.")
+  type_words(tab, "yema")
+  expect verdicts(tab) == ["stuck", "stuck", "stuck"] and tab.count(css(".gone")) == 0
+  expect tab.is_visible(
+    "That brought Ada back! Bo is stuck, since nothing on the country list fits “YEMA·”."
+  )
+}
+
+test "nothing can be typed on a moving belt, and a run can be skipped but not by a double click" {
+  tab = open_tab("/")
+  tab.double_click("Run the belt")
+  wait(1s)
+  type_words(tab, "breeze")
+  tab.click("Skip ahead")
+  expect shown_belt(tab) == opening_belt
+  expect tab.has_text(css(".announcement"), "Nobody could read a word.")
+
+  // The skipped run doesn't finish a second time.
+  type_words(tab, "breeze")
+  wait(10s)
+  expect verdicts(tab)[0] == "ready"
+}
+
+test "for someone who asks for less motion, a run is over at once" {
+  tab = open_tab("/")
+  tab.set_reduced_motion(true)
+  type_words(tab, "breeze yemen")
+  tab.click("Run the belt")
+  expect tab.has_text(css(".announcement"), "Ada and Bo went home.")
+}

@@ -1,0 +1,12 @@
+/* It keeps room for two lines, so that the board doesn't jump as the words change. */
+.announcement {
+  display: flex;
+  align-items: center;
+  gap: 0.75rem;
+  min-height: 2.75rem;
+  margin: 0;
+  padding-inline: 0.75rem;
+  font-size: 0.95rem;
+  line-height: 1.35;
+}
+.announcement :global(svg) { flex: none; width: 1.4rem; height: 1.4rem; color: var(--sign) }

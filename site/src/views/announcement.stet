@@ -1,0 +1,41 @@
+// One or two sentences on how things stand. Screen readers hear each new one.
+import icons { Icon }
+import ../play
+import ./wording
+
+live message: Text = if play.is_running {
+  "The belt is running. Everyone counts the suitcases that pass their mark."
+} else if play.game.is_won() {
+  "Everyone has gone home."
+} else if play.game.is_ready() {
+  "Every reading works. Run the belt!"
+} else {
+  "{headline(play.news)}{about_selected()}"
+}
+
+pub view Announcement() {
+  <p class="announcement"><Icon name={icons.megaphone}/><span role="status">{@message}</span></p>
+}
+
+fn headline(news: play.News) -> Text {
+  gone_home = play.game.gone_home()
+  match news {
+    :nothing => ""
+    :ran if gone_home.is_empty() => "Nobody could read a word. "
+    :ran => "{wording.names_of(play.flight, gone_home)} went home. "
+    :came_back(returned) => "That brought {wording.names_of(play.flight, returned)} back! "
+  }
+}
+
+fn about_selected() -> Text {
+  name = wording.name(play.flight, play.cursor.who)
+  traveler = play.traveler
+  reading = traveler.reading(play.game.letters).map(slot => wording.letter_or(slot, "·")).join("")
+  match traveler.mood(play.game.letters) {
+    :waiting => "{name} starts at suitcase {traveler.start + 1} and notices every {wording.ordinal(traveler.interval)} one."
+      + " Type {traveler.subject.wish}, in {traveler.length} letters."
+    :stuck =>
+      "{name} is stuck, since nothing on the {traveler.subject.label} list fits “{reading}”."
+    :satisfied => "{name} is happy with {reading}."
+  }
+}
