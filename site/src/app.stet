@@ -1,3 +1,4 @@
+import widgets/tooltips { Tooltips }
 import ./keys
 import ./views/announcement { Announcement }
 import ./views/board { Board }
@@ -14,5 +15,6 @@ view Page() {
         <Controls/>
       </div>
     </main>
+    <Tooltips/>
   </div>
 }

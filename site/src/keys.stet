@@ -3,7 +3,15 @@ import widgets/shortcuts { Command }
 import ./play
 import ./rules/belt { letter_of }
 
-pub type KeyAction = back | forward | previous_traveler | next_traveler | erase | go_on
+pub type KeyAction =
+  | back
+  | forward
+  | previous_traveler
+  | next_traveler
+  | erase
+  | go_on
+  | undo
+  | redo
 
 pub const commands: List<Command<KeyAction>> = [
   Command { id: :back, label: "Previous letter", keys: "left" },
@@ -12,6 +20,8 @@ pub const commands: List<Command<KeyAction>> = [
   Command { id: :next_traveler, label: "Next traveler", keys: "down" },
   Command { id: :erase, label: "Erase", keys: "backspace" },
   Command { id: :go_on, label: "Next unfinished word, or run a finished belt", keys: "enter" },
+  Command { id: :undo, label: "Undo", keys: "mod+z" },
+  Command { id: :redo, label: "Redo", keys: "mod+shift+z" },
 ]
 
 var listener = shortcuts.Listener()
@@ -40,5 +50,7 @@ fn perform(wanted: KeyAction) {
     :next_traveler => play.turn_cursor(1)
     :erase => play.backspace()
     :go_on => play.go_on()
+    :undo => play.take_back()
+    :redo => play.put_back()
   }
 }

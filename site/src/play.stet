@@ -1,12 +1,13 @@
 // The game that's on the screen, and everything that the player can do to it.
-import ./rules/belt { Belt, Letter, Place }
+import extra/undo { History }
+import ./rules/belt { Belt, Letter, Place, blank_belt }
 import ./rules/cursor { Cursor }
 import ./rules/flights { first_flight }
 import ./rules/game { Game }
 import ./rules/running
 
 // What has just happened that the player should be told about.
-pub type News = nothing | ran | came_back(List<Int>)
+pub type News = nothing | ran | hinted(Place) | came_back(List<Int>)
 
 const milliseconds_a_step = 260.0
 
@@ -14,6 +15,7 @@ pub var flight = first_flight
 pub var game = Game(@flight.puzzle())
 pub var cursor = Cursor {}
 pub var news = News.nothing
+pub var history = History<Belt>.new()
 
 // How many places the belt has moved, while it's running.
 pub var moved: F64? = none
@@ -43,15 +45,45 @@ pub fn backspace() {
   if @can_edit { reletter(@cursor.backspace(@game)) }
 }
 
-fn reletter(letters: Belt) {
-  before = copy @game
-  @game.reletter(letters)
-  after_edit(before)
+pub fn clear() {
+  if @can_edit { reletter(blank_belt) }
 }
 
-fn after_edit(before: Game) {
-  returned = before.gone_home().filter(who => not @game.is_home[who])
-  @news = if returned.is_empty() { :nothing } else { :came_back(returned) }
+pub fn take_back() {
+  var letters = copy @game.letters
+  if @can_edit and @history.undo(edit letters) { set_letters(letters) }
+}
+
+pub fn put_back() {
+  var letters = copy @game.letters
+  if @can_edit and @history.redo(edit letters) { set_letters(letters) }
+}
+
+// A hint isn't a step that can be undone, since it can't be unseen.
+pub fn hint() {
+  if not @can_edit { return }
+  route = @traveler.route()
+  place = @game.place_to_hint(route[@cursor.position..] + route) else return
+  were_home = @game.gone_home()
+  @game.print_hint(place)
+  after_edit(were_home, :hinted(place))
+}
+
+fn reletter(letters: Belt) {
+  before = copy @game.letters
+  set_letters(letters)
+  if @game.letters != before { @history.record(before) }
+}
+
+fn set_letters(letters: Belt) {
+  were_home = @game.gone_home()
+  @game.reletter(letters)
+  after_edit(were_home, :nothing)
+}
+
+fn after_edit(were_home: [Int], other_news: News) {
+  returned = were_home.filter(who => not @game.is_home[who])
+  @news = if returned.is_empty() { other_news } else { :came_back(returned) }
 }
 
 pub action run_belt() {

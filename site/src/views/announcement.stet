@@ -23,6 +23,8 @@ fn headline(news: play.News) -> Text {
     :nothing => ""
     :ran if gone_home.is_empty() => "Nobody could read a word. "
     :ran => "{wording.names_of(play.flight, gone_home)} went home. "
+    :hinted(place) =>
+      "Suitcase {place + 1} is {wording.letter_or(play.game.letters[place], "blank")}. "
     :came_back(returned) => "That brought {wording.names_of(play.flight, returned)} back! "
   }
 }

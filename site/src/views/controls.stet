@@ -3,6 +3,31 @@ import ../play
 
 pub view Controls() {
   <div class="controls">
+    <Tool
+      label="Undo"
+      icon={icons.undo_2}
+      is_useful={play.history.can_undo()}
+      on.use={play.take_back()}
+    />
+    <Tool
+      label="Redo"
+      icon={icons.redo_2}
+      is_useful={play.history.can_redo()}
+      on.use={play.put_back()}
+    />
+    <Tool
+      label="Clear the belt"
+      icon={icons.eraser}
+      is_useful={play.game.letters != play.game.printed}
+      on.use={play.clear()}
+    />
+    <button
+      data-tip="Print one right letter"
+      disabled={not play.can_edit or play.game.is_ready()}
+      on.click={play.hint()}
+    >
+      <Icon name={icons.lightbulb}/>"Hint"
+    </button>
     // This is one button, and not two, so that it keeps the focus through a run.
     <button
       class="run"
@@ -16,6 +41,17 @@ pub view Controls() {
       }
     </button>
   </div>
+}
+
+view Tool(label: Str, icon: icons.Drawing, is_useful: Bool, on.use) {
+  <button
+    aria-label={label}
+    data-tip={label}
+    disabled={not (play.can_edit and is_useful)}
+    on.click={on.use()}
+  >
+    <Icon name={icon}/>
+  </button>
 }
 
 // The second half of a double click mustn't skip the run that the first half started.

@@ -1,0 +1,38 @@
+import test_tabs { css, open_tab }
+import ../helpers { opening_belt, shown_belt, shown_readings, solved_belt, type_words }
+
+with test_tabs
+
+test "Undo and Redo step through the letters that changed, and through clearing" {
+  tab = open_tab("/")
+  type_words(tab, "bre")
+  expect ["Undo", "Redo", "Clear the belt"].all(label => tab.is_disabled(label))
+  type_words(tab, "eze")
+  tab.click("Clear the belt")
+  expect shown_belt(tab) == opening_belt
+  tab.click("Undo")
+  expect shown_readings(tab)[0] == "BREEZE"
+  tab.press("ctrl+z")
+  tab.press("ctrl+z")
+  expect shown_belt(tab) == opening_belt and tab.is_disabled("Undo")
+  tab.click("Redo")
+  expect shown_readings(tab)[0] == "BREE.E"
+}
+
+test "a hint prints the letter at the cursor, and neither Undo nor Clear removes it" {
+  tab = open_tab("/")
+  type_words(tab, "brexx")
+  tab.click("Suitcase 6")
+  tab.click("Hint")
+  expect shown_readings(tab)[0] == "BREXZE"
+    and tab.has_text(css(".announcement"), "Suitcase 6 is Z.")
+  tab.click("Undo")
+  tab.click("Clear the belt")
+  expect tab.texts(css(".suitcase.printed")) == ["B", "Z", "R", "M", "Y", "E", "E"]
+}
+
+test "hints alone can finish the belt" {
+  tab = open_tab("/")
+  for _ in 0..7 { tab.click("Hint") }
+  expect shown_belt(tab) == solved_belt and tab.is_disabled("Hint")
+}
