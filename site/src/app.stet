@@ -4,6 +4,7 @@ import ./views/announcement { Announcement }
 import ./views/board { Board }
 import ./views/carousel { Carousel }
 import ./views/controls { Controls }
+import ./views/word_list { WordList }
 
 view Page() {
   <div id="terminal" class="dark" tabindex="-1" on.keydown={keys.press(event)}>
@@ -13,6 +14,7 @@ view Page() {
         <Announcement/>
         <Board/>
         <Controls/>
+        <WordList/>
       </div>
     </main>
     <Tooltips/>

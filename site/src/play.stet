@@ -45,6 +45,10 @@ pub fn backspace() {
   if @can_edit { reletter(@cursor.backspace(@game)) }
 }
 
+pub fn write_word(word: Str) {
+  if @can_edit { reletter(@traveler.write(word, @game.letters)) }
+}
+
 pub fn clear() {
   if @can_edit { reletter(blank_belt) }
 }

@@ -29,6 +29,20 @@ pub fn Game.new(take puzzle: Puzzle) -> Game {
 
 pub fn Game.mood(self, who: Int) -> Mood { @puzzle.travelers[who].mood(@letters) }
 
+// A subject's words of the right length. `clashing` ones fit the printed letters, but not the
+// player's.
+pub data Choices { fitting: List<Text>, clashing: List<Text>, ruled_out: List<Text> }
+
+pub fn Game.choices(self, who: Int) -> Choices {
+  traveler = @puzzle.travelers[who]
+  words = traveler.subject.words().filter(word => word.size == traveler.length)
+  Choices {
+    fitting: traveler.fitting_words(@letters),
+    clashing: traveler.fitting_words(@printed).filter(word => not traveler.fits(word, @letters)),
+    ruled_out: words.filter(word => not traveler.fits(word, @printed)),
+  }
+}
+
 // Whether every reading works, so that running the belt would send everyone home.
 pub fn Game.is_ready(self) -> Bool {
   @puzzle.travelers.all(traveler => traveler.mood(@letters) == :satisfied)

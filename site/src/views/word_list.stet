@@ -1,0 +1,37 @@
+// The selected traveler's words. It gives a lot away, so it stays shut until the player opens it.
+import ../play
+import ./wording
+
+pub view WordList() {
+  live choices = play.game.choices(play.cursor.who)
+  live name = wording.name(play.flight, play.cursor.who)
+
+  <details class="word-list">
+    <summary>"Peek at {@name}'s word list"</summary>
+    <div class="groups">
+      if @choices.fitting.is_empty() { <p>"No word fits the letters that are there now."</p> }
+      <Group kind="fitting" title="Fit the belt" words={@choices.fitting}/>
+      <Group
+        kind="clashing"
+        title="Would change letters that you placed"
+        words={@choices.clashing}
+      />
+      if not @choices.ruled_out.is_empty() {
+        <h2>"Ruled out by printed letters"</h2>
+        <p class="ruled-out">{@choices.ruled_out.join(" ")}</p>
+      }
+    </div>
+  </details>
+}
+
+view Group(kind: Literal, title: Str, words: [Text]) {
+  if words.is_empty() { return }
+  <h2>{title}</h2>
+  <div class="words {kind}">
+    for word in words {
+      <button class="small" disabled={not play.can_edit} on.click={play.write_word(word)}>
+        {word}
+      </button>
+    }
+  </div>
+}
