@@ -20,6 +20,7 @@
   --background: var(--night);
   --card: var(--panel);
   --popover: var(--panel);
+  --secondary: var(--raised);
   --accent: var(--raised);
   --muted: var(--raised);
   --muted-foreground: var(--dim);

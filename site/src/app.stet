@@ -1,20 +1,28 @@
 import widgets/tooltips { Tooltips }
 import ./keys
+import ./play
 import ./views/announcement { Announcement }
 import ./views/board { Board }
 import ./views/carousel { Carousel }
 import ./views/controls { Controls }
+import ./views/farewell { Farewell }
+import ./views/header { Header }
 import ./views/word_list { WordList }
 
 view Page() {
   <div id="terminal" class="dark" tabindex="-1" on.keydown={keys.press(event)}>
-    <main class="hall">
+    <Header/>
+    <main class="hall" key={play.flight.index()}>
       <Carousel/>
       <div class="desk">
         <Announcement/>
         <Board/>
-        <Controls/>
-        <WordList/>
+        if play.game.is_won() {
+          <Farewell/>
+        } else {
+          <Controls/>
+          <WordList/>
+        }
       </div>
     </main>
     <Tooltips/>

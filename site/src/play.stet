@@ -1,8 +1,9 @@
 // The game that's on the screen, and everything that the player can do to it.
+import router
 import extra/undo { History }
 import ./rules/belt { Belt, Letter, Place, blank_belt }
 import ./rules/cursor { Cursor }
-import ./rules/flights { first_flight }
+import ./rules/flights { Flight, FlightNumber, Night, first_flight }
 import ./rules/game { Game }
 import ./rules/running
 
@@ -11,7 +12,7 @@ pub type News = nothing | ran | hinted(Place) | came_back(List<Int>)
 
 const milliseconds_a_step = 260.0
 
-pub var flight = first_flight
+pub var flight = flight_in_address() else first_flight
 pub var game = Game(@flight.puzzle())
 pub var cursor = Cursor {}
 pub var news = News.nothing
@@ -24,6 +25,30 @@ pub live step = @moved?.floor().to_int()
 pub live is_running = @moved is not none
 pub live can_edit = not @is_running and not @game.is_won()
 pub live traveler = @cursor.traveler(@game)
+
+fn flight_in_address() -> Flight? {
+  night = try Night.of(try router.query("night")?.to_int())
+  number = try FlightNumber.of(try router.query("flight")?.to_int())
+  Flight { night, number }
+}
+
+pub fn open(chosen: Flight) {
+  if chosen == @flight { return }
+  @flight = chosen
+  begin(Game(chosen.puzzle()))
+  router.replace("?night={chosen.night}&flight={chosen.number}")
+}
+
+pub fn start_over() { begin(Game(@game.puzzle)) }
+
+fn begin(take fresh: Game) {
+  run_belt.stop()
+  @moved = none
+  @game = fresh
+  @cursor = Cursor {}
+  @news = :nothing
+  @history.clear()
+}
 
 pub fn select(who: Int, position: Int = 0) { @cursor = Cursor { who, position } }
 

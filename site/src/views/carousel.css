@@ -1,4 +1,6 @@
 .carousel {
+  position: sticky;
+  top: 0.5rem;
   display: block;
   width: 100%;
   max-height: max(26rem, 100dvh - 6.25rem);

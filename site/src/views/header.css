@@ -1,0 +1,57 @@
+.window { position: relative; border-bottom: 4px solid var(--line) }
+
+.signs {
+  position: relative;
+  display: flex;
+  align-items: center;
+  gap: 0.5rem;
+  max-width: 90rem;
+  min-height: 5rem;
+  margin: 0 auto;
+  padding: 0.5rem 1.5rem;
+}
+
+h1 {
+  display: flex;
+  align-items: center;
+  gap: 0.4em;
+  margin: 0 auto 0 0;
+  padding: 0.4em 0.7em 0.4em 0.5em;
+  border-radius: 6px;
+  background: var(--sign);
+  box-shadow: 0 0 2rem #ffc94d40;
+  color: var(--ink);
+  font-size: 1.3rem;
+  font-weight: 800;
+  white-space: nowrap;
+}
+h1 :global(svg) { width: 1.2em; height: 1.2em }
+
+.nights {
+  display: flex;
+  align-items: center;
+  border-radius: 6px;
+  background: #0a0f20e0;
+  font-size: 0.9rem;
+  font-weight: 700;
+  white-space: nowrap;
+}
+
+nav { display: flex; gap: 0.25rem }
+
+.flight {
+  position: relative;
+  display: grid;
+  justify-items: center;
+  gap: 0;
+  width: 4.1rem;
+  padding: 0.35rem 0;
+  border: 1px solid var(--line);
+  border-radius: 6px;
+  background: #0a0f20e0;
+  line-height: 1.25;
+}
+.flight b { font: 700 0.9rem var(--font-letters) }
+.flight small { color: var(--dim); font-size: 0.72rem }
+.flight:hover { background: var(--raised) }
+.flight[aria-current] { border-color: var(--sign); color: var(--sign) }

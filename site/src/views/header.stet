@@ -1,0 +1,55 @@
+// The terminal's long window, with the sign and the night's flights hung in front of it.
+import icons { Icon }
+import ../play
+import ../rules/flights { Flight, Night, flights_of }
+import ./sky { Sky }
+
+pub view Header() {
+  <header class="window">
+    <Sky hour={play.flight.number}/>
+    <div class="signs">
+      <h1><Icon name={icons.luggage}/>"Every Third Suitcase"</h1>
+      <div class="nights">
+        <NightButton
+          label="Previous night"
+          icon={icons.chevron_left}
+          night={Night.of(play.flight.night - 1)}
+        />
+        <span>"Night {play.flight.night}"</span>
+        <NightButton
+          label="Next night"
+          icon={icons.chevron_right}
+          night={Night.of(play.flight.night + 1)}
+        />
+      </div>
+      <nav aria-label="Tonight's flights">
+        for flight in flights_of(play.flight.night) key flight.number {
+          <FlightButton flight={flight}/>
+        }
+      </nav>
+    </div>
+  </header>
+}
+
+view NightButton(label: Str, icon: icons.Drawing, night: Night?) {
+  <button
+    class="ghost icon"
+    aria-label={label}
+    disabled={night is none}
+    on.click={if night is some(chosen) { play.open(Flight { night: chosen, number: 1 }) }}
+  >
+    <Icon name={icon}/>
+  </button>
+}
+
+view FlightButton(flight: Flight) {
+  <button
+    class="flight plain"
+    aria-label="{flight.time()} from {flight.origin()}"
+    aria-current={if flight == play.flight { "true" }}
+    on.click={play.open(flight)}
+  >
+    <b>{flight.time()}</b>
+    <small>{flight.origin()}</small>
+  </button>
+}
