@@ -1,6 +1,7 @@
 // The game that's on the screen, and everything that the player can do to it.
 import router
 import extra/undo { History }
+import ./progress
 import ./rules/belt { Belt, Letter, Place, blank_belt }
 import ./rules/cursor { Cursor }
 import ./rules/flights { Flight, FlightNumber, Night, first_flight }
@@ -12,8 +13,8 @@ pub type News = nothing | ran | hinted(Place) | came_back(List<Int>)
 
 const milliseconds_a_step = 260.0
 
-pub var flight = flight_in_address() else first_flight
-pub var game = Game(@flight.puzzle())
+pub var flight = flight_in_address() else progress.latest_flight() else first_flight
+pub var game = progress.saved_game(@flight).resume(@flight.puzzle())
 pub var cursor = Cursor {}
 pub var news = News.nothing
 pub var history = History<Belt>.new()
@@ -32,14 +33,27 @@ fn flight_in_address() -> Flight? {
   Flight { night, number }
 }
 
+task show_flight_in_address {
+  restart on @flight
+
+  router.replace("?night={@flight.night}&flight={@flight.number}")
+}
+
 pub fn open(chosen: Flight) {
   if chosen == @flight { return }
   @flight = chosen
-  begin(Game(chosen.puzzle()))
-  router.replace("?night={chosen.night}&flight={chosen.number}")
+  begin(progress.saved_game(chosen).resume(chosen.puzzle()))
 }
 
-pub fn start_over() { begin(Game(@game.puzzle)) }
+pub fn start_over() {
+  begin(Game(@game.puzzle))
+  progress.save(@flight, @game)
+}
+
+pub fn follow_other_tab() {
+  theirs = progress.saved_game(@flight).resume(@game.puzzle)
+  if theirs != @game { begin(theirs) }
+}
 
 fn begin(take fresh: Game) {
   run_belt.stop()
@@ -113,6 +127,7 @@ fn set_letters(letters: Belt) {
 fn after_edit(were_home: [Int], other_news: News) {
   returned = were_home.filter(who => not @game.is_home[who])
   @news = if returned.is_empty() { other_news } else { :came_back(returned) }
+  progress.save(@flight, @game)
 }
 
 pub action run_belt() {
@@ -146,5 +161,7 @@ fn move_belt() {
 fn finish_run() {
   @moved = none
   @game.send_home()
+  if @game.is_home[@cursor.who] { @cursor.turn_to_unsatisfied(@game) }
   @news = :ran
+  progress.save(@flight, @game)
 }

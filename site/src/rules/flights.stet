@@ -1,4 +1,5 @@
 // A night has six flights, which get harder toward dawn. Each flight is one puzzle.
+import json { Json }
 import random
 import ./builder { Recipe }
 import ./puzzle { Puzzle }
@@ -9,6 +10,7 @@ pub const flights_a_night = 6
 pub type Night = Int where 1 <= it <= night_count
 pub type FlightNumber = Int where 1 <= it <= flights_a_night
 pub data Flight { night: Night, number: FlightNumber }
+pub Flight is Json
 
 pub const first_flight = Flight { night: 1, number: 1 }
 

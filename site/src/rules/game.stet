@@ -93,6 +93,10 @@ pub fn Game.send_home(edit self) {
   @is_home = @puzzle.travelers.map(traveler => traveler.mood(@letters) == :satisfied)
 }
 
+pub fn Game.send_home_among(edit self, group: [Int]) {
+  @is_home = List.filled_by(@is_home.size, who => group.has(who) and @mood(who) == :satisfied)
+}
+
 // The first of these places whose letter is missing or wrong, or else any such place.
 pub fn Game.place_to_hint(self, preferred: [Place]) -> Place? {
   (preferred + all_places).first_where(place => @letters[place] != @puzzle.solution[place])

@@ -55,3 +55,15 @@ nav { display: flex; gap: 0.25rem }
 .flight small { color: var(--dim); font-size: 0.72rem }
 .flight:hover { background: var(--raised) }
 .flight[aria-current] { border-color: var(--sign); color: var(--sign) }
+.cleared :global(svg) {
+  position: absolute;
+  top: -0.5rem;
+  right: -0.2rem;
+  width: 1rem;
+  height: 1rem;
+  padding: 2px;
+  border-radius: 50%;
+  background: var(--good);
+  color: var(--ink);
+  stroke-width: 4;
+}

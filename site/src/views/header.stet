@@ -1,6 +1,7 @@
 // The terminal's long window, with the sign and the night's flights hung in front of it.
 import icons { Icon }
 import ../play
+import ../progress
 import ../rules/flights { Flight, Night, flights_of }
 import ./sky { Sky }
 
@@ -43,13 +44,17 @@ view NightButton(label: Str, icon: icons.Drawing, night: Night?) {
 }
 
 view FlightButton(flight: Flight) {
+  live is_cleared = progress.is_cleared(flight)
+
   <button
     class="flight plain"
-    aria-label="{flight.time()} from {flight.origin()}"
+    class.cleared={@is_cleared}
+    aria-label="{flight.time()} from {flight.origin()}{if @is_cleared { ", cleared" } else { "" }}"
     aria-current={if flight == play.flight { "true" }}
     on.click={play.open(flight)}
   >
     <b>{flight.time()}</b>
     <small>{flight.origin()}</small>
+    if @is_cleared { <Icon name={icons.check}/> }
   </button>
 }

@@ -1,0 +1,34 @@
+// What the browser remembers between visits.
+import json { Json }
+import storage
+import ./play
+import ./rules/flights { Flight }
+import ./rules/game { Game }
+import ./rules/saved { SavedGame }
+
+// Flights are known here by their index. One stays cleared even if it's played again.
+data Progress {
+  latest: Flight? = none,
+  games: Map<Int, SavedGame> = Map(),
+  cleared: List<Int> = [],
+}
+
+Progress is Json
+
+live stored = storage.slot("progress", Progress {}, on.outside_change: play.follow_other_tab())
+
+pub fn latest_flight() -> Flight? { @stored.value.latest }
+
+pub fn saved_game(flight: Flight) -> SavedGame {
+  @stored.value.games.get(flight.index()) else SavedGame {}
+}
+
+pub fn is_cleared(flight: Flight) -> Bool { @stored.value.cleared.has(flight.index()) }
+
+pub fn save(flight: Flight, game: Game) {
+  @stored.change(it => {
+    it.latest = flight
+    it.games[flight.index()] = SavedGame.of(game)
+    if game.is_won() and not it.cleared.has(flight.index()) { it.cleared.push(flight.index()) }
+  })
+}

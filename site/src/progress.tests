@@ -1,0 +1,63 @@
+import test_tabs { css, open_tab, wait }
+import ./helpers { opening_belt, shown_belt, shown_readings, type_words, verdicts }
+
+with test_tabs
+
+test "letters, hints and those who went home outlast a reload" {
+  tab = open_tab("/")
+  tab.click("Hint")
+  type_words(tab, "breeze")
+  tab.click("Run the belt")
+  wait(8s)
+
+  // Ada has left, so the cursor has moved on to Bo.
+  type_words(tab, "yemen")
+  tab.reload()
+  expect verdicts(tab) == ["home", "ready", "1 word fits"]
+  expect tab.count(css(".suitcase.printed")) == 7
+}
+
+test "each flight keeps its own letters, and a new visit opens the last one played" {
+  tab = open_tab("/")
+  type_words(tab, "breeze")
+  tab.click("00:20 from Oslo")
+  type_words(tab, "poppy")
+  tab.close()
+
+  later = open_tab("/")
+  expect shown_readings(later)[0] == "POPPY"
+  later.click("23:05 from Lisbon")
+  expect shown_readings(later)[0] == "BREEZE"
+}
+
+test "a flight stays ticked when it's played again" {
+  tab = open_tab("/")
+  type_words(tab, "breeze yemen helmet ")
+  wait(8s)
+  tab.click("Play it again")
+  tab.reload()
+  expect shown_belt(tab) == opening_belt and tab.texts(css(".flight.cleared b")) == ["23:05"]
+}
+
+test "tabs on one flight share its letters, and don't disturb a tab on another" {
+  (first, second, elsewhere) = (open_tab("/"), open_tab("/"), open_tab("/?night=1&flight=2"))
+  type_words(elsewhere, "poppy")
+  type_words(first, "breeze")
+  type_words(second, " yemen")
+  expect shown_readings(first) == ["BREEZE", "YEMEN", ".E.ME."] and first.is_disabled("Undo")
+  expect shown_readings(elsewhere)[0] == "POPPY" and not elsewhere.is_disabled("Undo")
+
+  type_words(elsewhere, " japan")
+  first.reload()
+  expect shown_readings(first)[0] == "BREEZE"
+}
+
+test "the game can be played when its save is damaged, and storage is full" {
+  tab = open_tab("/")
+  tab.store(:local, "progress", "[oops")
+  tab.reload()
+  tab.set_storage_full(true)
+  type_words(tab, "breeze yemen helmet ")
+  wait(8s)
+  expect tab.is_visible("Everyone has gone home.")
+}
