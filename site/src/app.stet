@@ -1,12 +1,14 @@
 import widgets/tooltips { Tooltips }
 import ./keys
 import ./play
+import ./rules/flights { first_flight }
 import ./views/announcement { Announcement }
 import ./views/board { Board }
 import ./views/carousel { Carousel }
 import ./views/controls { Controls }
 import ./views/farewell { Farewell }
 import ./views/header { Header }
+import ./views/help { Basics, HelpButton }
 import ./views/word_list { WordList }
 
 view Page() {
@@ -22,7 +24,9 @@ view Page() {
         } else {
           <Controls/>
           <WordList/>
+          if play.flight == first_flight { <Basics/> }
         }
+        <footer class="row"><HelpButton/></footer>
       </div>
     </main>
     <Tooltips/>

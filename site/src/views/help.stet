@@ -1,0 +1,44 @@
+import icons { Icon }
+import widgets/dialog { Dialog }
+import widgets/shortcuts
+import ../keys
+
+pub view HelpButton() {
+  var is_open = false
+
+  <button class="ghost small" on.click={@is_open = true}>
+    <Icon name={icons.circle_question_mark}/>"How to play"
+  </button>
+  if @is_open {
+    <Dialog class="help" aria-label="How to play" on.close={@is_open = false}>
+      <h2 tabindex="-1" autofocus>"How to play"</h2>
+      <Basics/>
+      <p>
+        "Yellow letters are printed, and are always right. A suitcase has a sticker for each traveler who reads it, and clicking it again turns to the next of them."
+      </p>
+      <p>
+        "Each subject has a built-in word list, which you can peek at. By those lists, every flight has exactly one solution."
+      </p>
+      <shortcuts.Sheet class="wide-only" commands={keys.commands}/>
+      <button class="primary" on.click={@is_open = false}>"Back to the belt"</button>
+    </Dialog>
+  }
+}
+
+pub view Basics() {
+  <ul class="basics">
+    <Point icon={icons.eye} lead="They're too tired to look at every bag.">
+      "Each traveler starts at their own mark and reads every second, third or fourth suitcase, counting clockwise."
+    </Point>
+    <Point icon={icons.luggage} lead="One belt has to suit them all.">
+      "Pick a traveler and type their word. Suitcases are shared, and anyone who has no word left that fits is stuck."
+    </Point>
+    <Point icon={icons.house} lead="Then run the belt.">
+      "Whoever reads a word goes home. If you spoil it later, they come back."
+    </Point>
+  </ul>
+}
+
+view Point(icon: icons.Drawing, lead: Str, children: view()) {
+  <li><Icon name={icon}/><span><strong>"{lead} "</strong>children()</span></li>
+}
