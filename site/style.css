@@ -48,3 +48,8 @@
 .desk { display: flex; flex-direction: column; gap: 0.75rem; padding-block: 0.75rem }
 
 #terminal { outline: none }
+
+@media (width < 60rem) {
+  .hall { grid-template-columns: minmax(0, 1fr); gap: 0; max-width: 38rem; padding: 0 0.4rem }
+  .desk { padding-top: 0 }
+}

@@ -9,6 +9,7 @@ import ./views/controls { Controls }
 import ./views/farewell { Farewell }
 import ./views/header { Header }
 import ./views/help { Basics, HelpButton }
+import ./views/keypad { Keypad }
 import ./views/word_list { WordList }
 
 view Page() {
@@ -29,6 +30,7 @@ view Page() {
         <footer class="row"><HelpButton/></footer>
       </div>
     </main>
+    if not play.game.is_won() { <Keypad/> }
     <Tooltips/>
   </div>
 }

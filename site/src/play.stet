@@ -146,6 +146,7 @@ pub fn skip_run() {
 fn move_belt() {
   total = F64(running.steps_in_run(@game.puzzle.travelers))
   @moved = 0.0
+  Window.scroll_into_view("carousel")
   var places = 0.0
   var last_frame = await Window.next_frame()
   while places < total {

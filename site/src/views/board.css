@@ -59,3 +59,13 @@
 .verdict :global(svg) { width: 1.25rem; height: 1.25rem }
 .stuck .verdict { color: var(--bad) }
 .satisfied .verdict { color: var(--good) }
+
+@media (width < 32rem) {
+  .traveler { grid-template-columns: min(8.9rem, 36%) minmax(0, 1fr) 3.1rem; padding-right: 0.1rem }
+  .about { padding-left: 0.45rem }
+  .wish { font-size: 0.85rem }
+  .habit { font-size: 0.68rem }
+  .verdict { font-size: 0.62rem }
+  .reading { gap: 2px }
+  .cell { flex: 0 1 auto; min-width: 0; height: 1.8rem; font-size: 1.1rem }
+}

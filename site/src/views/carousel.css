@@ -12,3 +12,7 @@
 .rim { fill: #7f8bab; stroke: #b9c3dc; stroke-width: 2 }
 .rubber { fill: #1b1e29 }
 .slats { fill: none; stroke: #303546; stroke-width: 2 }
+
+@media (width < 60rem) {
+  .carousel { position: static; max-height: max(19rem, 100dvh - 20rem) }
+}

@@ -10,6 +10,7 @@ const slats_per_place = 4
 
 pub view Carousel() {
   <svg
+    id="carousel"
     class="carousel who-{play.cursor.who}"
     viewBox="-425 -440 850 880"
     role="group"

@@ -67,3 +67,12 @@ nav { display: flex; gap: 0.25rem }
   color: var(--ink);
   stroke-width: 4;
 }
+
+@media (width < 60rem) {
+  .signs { flex-wrap: wrap; padding: 0.5rem 0.4rem }
+  h1 { font-size: clamp(0.75rem, 4.1vw, 1.3rem) }
+  .nights button { width: 2rem; min-width: 0; height: 2rem; min-height: 0 }
+  nav { width: 100% }
+  .flight { flex: 1; width: auto; min-width: 0; padding: 0.2rem 0 }
+  .flight small { font-size: 0.66rem }
+}

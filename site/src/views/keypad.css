@@ -1,0 +1,32 @@
+.keypad {
+  position: sticky;
+  bottom: 0;
+  display: none;
+  gap: 5px;
+  padding: 0.4rem max(0.4rem, 50% - 17rem) max(0.5rem, env(safe-area-inset-bottom));
+  border-top: 1px solid var(--line);
+  background: #0a0f20;
+}
+
+.keys { display: flex; gap: 4px }
+.middle { padding-inline: 5% }
+.keys button {
+  flex: 1 1 0;
+  min-width: 0;
+  min-height: 2.6rem;
+  padding: 0;
+  border-radius: 7px;
+  font-size: 1.05rem;
+  font-weight: 700;
+  touch-action: manipulation;
+}
+.keys .broad { flex-grow: 1.6; font-size: 0.85rem }
+
+@media (width < 60rem), (pointer: coarse) {
+  .keypad { display: grid }
+}
+
+/* On a phone that's held sideways, it would cover most of the page. */
+@media (height < 32rem) {
+  .keypad { position: static }
+}

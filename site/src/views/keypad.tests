@@ -1,0 +1,26 @@
+import test_tabs { css, open_tab, role, wait }
+import ../helpers { shown_belt, solved_belt }
+
+with test_tabs
+
+test "a flight can be cleared on a phone, by the keypad alone" {
+  tab = open_tab("/")
+  tab.resize(390, 800)
+  tab.click(role(:button, "X"))
+  tab.click("Erase")
+  for key in "E Z Next M E N Next H E L T".words() { tab.click(role(:button, key)) }
+  expect shown_belt(tab) == solved_belt
+  expect tab.texts(css(".keypad .cell")).join("") == "HELMET"
+  tab.click("Run")
+  wait(8s)
+  expect tab.is_visible("Next flight") and not tab.is_visible("Erase")
+}
+
+test "the busiest flight fits the width of any screen" {
+  tab = open_tab("/?night=365&flight=6")
+  tab.click(css("summary"))
+  for width in [320, 390, 768, 960, 1280] {
+    tab.resize(width, 800)
+    expect not tab.overflows_horizontally(css("html"))
+  }
+}
