@@ -5,7 +5,7 @@ import ./rules/flights { first_flight }
 import ./views/announcement { Announcement }
 import ./views/board { Board }
 import ./views/carousel { Carousel }
-import ./views/controls { Controls }
+import ./views/controls { Controls, SoundButton }
 import ./views/farewell { Farewell }
 import ./views/header { Header }
 import ./views/help { Basics, HelpButton }
@@ -27,7 +27,7 @@ view Page() {
           <WordList/>
           if play.flight == first_flight { <Basics/> }
         }
-        <footer class="row"><HelpButton/></footer>
+        <footer class="row"><HelpButton/><SoundButton/></footer>
       </div>
     </main>
     if not play.game.is_won() { <Keypad/> }

@@ -7,6 +7,7 @@ import ./rules/cursor { Cursor }
 import ./rules/flights { Flight, FlightNumber, Night, first_flight }
 import ./rules/game { Game }
 import ./rules/running
+import ./sound
 
 // What has just happened that the player should be told about.
 pub type News = nothing | ran | hinted(Place) | came_back(List<Int>)
@@ -156,6 +157,15 @@ fn move_belt() {
     // A hidden tab gets no frames, and the run should still be there when the player comes back.
     places += min(now - last_frame, 100.0) / milliseconds_a_step
     last_frame = now
+  }
+}
+
+task ring_notes {
+  restart on @step
+
+  reached = @step else return
+  for who, reader in @game.puzzle.travelers {
+    if running.notices(reader, reached) { sound.ring_for(who) }
   }
 }
 

@@ -1,5 +1,6 @@
 import icons { Icon }
 import ../play
+import ../sound
 
 pub view Controls() {
   <div class="controls">
@@ -60,4 +61,14 @@ fn run_or_skip() {
     none => play.run_belt()
     some(step) => if step >= 2 { play.skip_run() }
   }
+}
+
+pub view SoundButton() {
+  <button class="ghost small" on.click={sound.toggle()}>
+    if sound.is_on {
+      <Icon name={icons.volume_2}/>"Sound is on"
+    } else {
+      <Icon name={icons.volume_x}/>"Sound is off"
+    }
+  </button>
 }

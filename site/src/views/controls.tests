@@ -36,3 +36,10 @@ test "hints alone can finish the belt" {
   for _ in 0..7 { tab.click("Hint") }
   expect shown_belt(tab) == solved_belt and tab.is_disabled("Hint")
 }
+
+test "the sound stays off once it's turned off" {
+  tab = open_tab("/")
+  tab.click("Sound is on")
+  tab.reload()
+  expect tab.is_visible("Sound is off")
+}
