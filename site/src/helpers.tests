@@ -3,10 +3,17 @@
 //   Ada   starts at 3,  every 4th:  3 7 11 2 6 10   BREEZE
 //   Bo    starts at 9,  every 2nd:  9 11 13 2 4     YEMEN
 //   Cleo  starts at 12, every 3rd:  12 2 5 8 11 1   HELMET
-import test_tabs { BrowserTab, css }
+import test_tabs { BrowserTab, css, open_tab }
 
 pub const opening_belt = "..B...RMYEE.."
 pub const solved_belt = "TEBNLZRMYEEHM"
+
+// The simulated browser has no sound, and a test that needs it moves to Chromium, which is slower.
+pub fn open_muted(address: Str) -> BrowserTab {
+  tab = open_tab(address)
+  tab.store(:local, "sound", "false")
+  tab
+}
 
 // Presses a key for each letter, and Enter for each space.
 pub fn type_words(tab: BrowserTab, words: Str) {

@@ -1,10 +1,10 @@
-import test_tabs { css, open_tab, wait }
-import ./helpers { opening_belt, shown_belt, solved_belt, type_words, verdicts }
+import test_tabs { css, wait }
+import ./helpers { open_muted, opening_belt, shown_belt, solved_belt, type_words, verdicts }
 
 with test_tabs
 
 test "each traveler reads the suitcases as they pass, and then everyone goes home" {
-  tab = open_tab("/")
+  tab = open_muted("/")
   type_words(tab, "breeze yemen helmet")
   expect tab.is_visible("Every reading works. Run the belt!")
   tab.press("enter")
@@ -28,7 +28,7 @@ test "each traveler reads the suitcases as they pass, and then everyone goes hom
 }
 
 test "a traveler who went home comes back if their word is spoiled" {
-  tab = open_tab("/")
+  tab = open_muted("/")
   type_words(tab, "breeze ")
   tab.click("Run the belt")
   wait(8s)
@@ -42,7 +42,7 @@ test "a traveler who went home comes back if their word is spoiled" {
 }
 
 test "nothing can be typed on a moving belt, and a run can be skipped but not by a double click" {
-  tab = open_tab("/")
+  tab = open_muted("/")
   tab.double_click("Run the belt")
   wait(1s)
   type_words(tab, "breeze")
@@ -57,7 +57,7 @@ test "nothing can be typed on a moving belt, and a run can be skipped but not by
 }
 
 test "for someone who asks for less motion, a run is over at once" {
-  tab = open_tab("/")
+  tab = open_muted("/")
   tab.set_reduced_motion(true)
   type_words(tab, "breeze yemen")
   tab.click("Run the belt")

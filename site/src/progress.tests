@@ -1,10 +1,10 @@
-import test_tabs { css, open_tab, wait }
-import ./helpers { opening_belt, shown_belt, shown_readings, type_words, verdicts }
+import test_tabs { css, wait }
+import ./helpers { open_muted, opening_belt, shown_belt, shown_readings, type_words, verdicts }
 
 with test_tabs
 
 test "letters, hints and those who went home outlast a reload" {
-  tab = open_tab("/")
+  tab = open_muted("/")
   tab.click("Hint")
   type_words(tab, "breeze")
   tab.click("Run the belt")
@@ -18,20 +18,20 @@ test "letters, hints and those who went home outlast a reload" {
 }
 
 test "each flight keeps its own letters, and a new visit opens the last one played" {
-  tab = open_tab("/")
+  tab = open_muted("/")
   type_words(tab, "breeze")
   tab.click("00:20 from Oslo")
   type_words(tab, "poppy")
   tab.close()
 
-  later = open_tab("/")
+  later = open_muted("/")
   expect shown_readings(later)[0] == "POPPY"
   later.click("23:05 from Lisbon")
   expect shown_readings(later)[0] == "BREEZE"
 }
 
 test "a flight stays ticked when it's played again" {
-  tab = open_tab("/")
+  tab = open_muted("/")
   type_words(tab, "breeze yemen helmet ")
   wait(8s)
   tab.click("Play it again")
@@ -40,7 +40,7 @@ test "a flight stays ticked when it's played again" {
 }
 
 test "tabs on one flight share its letters, and don't disturb a tab on another" {
-  (first, second, elsewhere) = (open_tab("/"), open_tab("/"), open_tab("/?night=1&flight=2"))
+  (first, second, elsewhere) = (open_muted("/"), open_muted("/"), open_muted("/?night=1&flight=2"))
   type_words(elsewhere, "poppy")
   type_words(first, "breeze")
   type_words(second, " yemen")
@@ -53,7 +53,7 @@ test "tabs on one flight share its letters, and don't disturb a tab on another" 
 }
 
 test "the game can be played when its save is damaged, and storage is full" {
-  tab = open_tab("/")
+  tab = open_muted("/")
   tab.store(:local, "progress", "[oops")
   tab.reload()
   tab.set_storage_full(true)

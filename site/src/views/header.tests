@@ -1,10 +1,10 @@
-import test_tabs { css, open_tab, wait }
-import ../helpers { opening_belt, shown_belt, shown_readings, type_words, verdicts }
+import test_tabs { css, wait }
+import ../helpers { open_muted, opening_belt, shown_belt, shown_readings, type_words, verdicts }
 
 with test_tabs
 
 test "a cleared flight is summed up, and Enter goes on to the next" {
-  tab = open_tab("/")
+  tab = open_muted("/")
   tab.click("Hint")
   type_words(tab, "breeze yemen helmet ")
   wait(8s)
@@ -16,7 +16,7 @@ test "a cleared flight is summed up, and Enter goes on to the next" {
 }
 
 test "playing again starts with no letters and no hints" {
-  tab = open_tab("/")
+  tab = open_muted("/")
   tab.click("Hint")
   type_words(tab, "breeze yemen helmet ")
   wait(8s)
@@ -25,7 +25,7 @@ test "playing again starts with no letters and no hints" {
 }
 
 test "an address opens its flight, and the night's last leads to the next night" {
-  tab = open_tab("/?night=1&flight=6")
+  tab = open_muted("/?night=1&flight=6")
   expect shown_readings(tab) == ["..E.", ".E.", ".A.", "....", ".A.", ".....", "...."]
 
   // The birds are RHEA and WREN, and the vehicles are CAB, CAR and VAN.
@@ -38,14 +38,14 @@ test "an address opens its flight, and the night's last leads to the next night"
 }
 
 test "an address that names no flight opens the first" {
-  tab = open_tab(
+  tab = open_muted(
     each("/?night=0&flight=1", "/?night=1&flight=7", "/?night=x&flight=", "/?night=366&flight=2")
   )
   expect shown_belt(tab) == opening_belt and tab.is_disabled("Previous night")
 }
 
 test "leaving in the middle of a run stops it, even for a flight with fewer travelers" {
-  tab = open_tab("/?night=1&flight=6")
+  tab = open_muted("/?night=1&flight=6")
   tab.press("up")
   tab.click("Run the belt")
   wait(1s)

@@ -1,10 +1,10 @@
-import test_tabs { css, open_tab, role, wait }
-import ../helpers { shown_belt, solved_belt }
+import test_tabs { css, role, wait }
+import ../helpers { open_muted, shown_belt, solved_belt }
 
 with test_tabs
 
 test "a flight can be cleared on a phone, by the keypad alone" {
-  tab = open_tab("/")
+  tab = open_muted("/")
   tab.resize(390, 800)
   tab.click(role(:button, "X"))
   tab.click("Erase")
@@ -17,7 +17,7 @@ test "a flight can be cleared on a phone, by the keypad alone" {
 }
 
 test "the busiest flight fits the width of any screen" {
-  tab = open_tab("/?night=365&flight=6")
+  tab = open_muted("/?night=365&flight=6")
   tab.click(css("summary"))
   for width in [320, 390, 768, 960, 1280] {
     tab.resize(width, 800)
