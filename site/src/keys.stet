@@ -27,8 +27,7 @@ pub const commands: List<Command<KeyAction>> = [
 var listener = shortcuts.Listener()
 
 pub fn press(event: KeyEvent) {
-  // Enter belongs to a button while that has the focus.
-  if event.key == "Enter" and not Window.find("button:focus", "type").is_empty() { return }
+  if event.key == "Enter" and is_on_a_control() { return }
 
   if @listener.press(event, commands) is some(wanted) {
     perform(wanted)
@@ -40,6 +39,11 @@ pub fn press(event: KeyEvent) {
 
   // Otherwise Enter, after a word, would press whichever button was last clicked.
   Window.focus("terminal")
+}
+
+// Enter belongs to any control that Tab can reach, for as long as that has the focus.
+fn is_on_a_control() -> Bool {
+  Window.find("button:not([tabindex]), summary", "").any(((_, has_focus)) => has_focus)
 }
 
 fn perform(wanted: KeyAction) {

@@ -50,3 +50,13 @@ test "digits and the browser's shortcuts type nothing" {
   for key in ["7", "ctrl+c", "alt+d", "meta+l"] { tab.press(key) }
   expect shown_belt(tab) == opening_belt
 }
+
+test "Enter opens the word list when that has the focus, but moves on from a letter's cell" {
+  tab = open_tab("/")
+  tab.focus(css("summary"))
+  tab.press("enter")
+  expect tab.is_visible("BREEZE")
+  tab.click("Ada's letter 4, on suitcase 2: blank")
+  tab.press("enter")
+  expect tab.is_visible("YEMEN")
+}

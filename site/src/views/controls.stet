@@ -22,10 +22,11 @@ pub view Controls() {
       is_useful={play.game.letters != play.game.printed}
       on.use={play.clear()}
     />
+    // A hint can't be undone, so the second half of a double click doesn't take one.
     <button
       data-tip="Print one right letter"
       disabled={not play.can_edit or play.game.is_ready()}
-      on.click={play.hint()}
+      on.click={if event.click_count <= 1 { play.hint() }}
     >
       <Icon name={icons.lightbulb}/>"Hint"
     </button>

@@ -52,3 +52,9 @@ test "the sound stays off once it's turned off" {
   tab.reload()
   expect tab.is_visible("Sound is off")
 }
+
+test "a double click costs one hint" {
+  tab = open_tab("/")
+  tab.double_click("Hint")
+  expect tab.count(css(".suitcase.printed")) == 7
+}

@@ -21,6 +21,7 @@ pub view Suitcase(place: Place) {
     transform="rotate({@angle.to_fixed(2)}) translate(0 {-belt_radius})"
     role="button"
     aria-label="Suitcase {place + 1}"
+    aria-description={wording.letter_or(@letter, "blank")}
     tabindex="-1"
     on.click={play.pick_suitcase(place)}
     on.keydown.space.prevent={play.pick_suitcase(place)}
