@@ -45,7 +45,7 @@
   .gone .walker { transition: translate 1.6s 0.4s linear, opacity 0.7s 1.2s }
   .gone .person { animation: stride 0.2s 10 alternate ease-out }
   .gone .ground, .gone .bubble path { transition: opacity 0.3s 0.5s }
-  .gone .bubble { transition: transform 0.6s 1.3s, fill 0.6s 1.3s }
+  .gone .bubble { transition: transform 0.6s 1.3s }
 }
 
 @keyframes stride {

@@ -13,12 +13,7 @@ pub view HelpButton() {
     <Dialog class="help" aria-label="How to play" on.close={@is_open = false}>
       <h2 tabindex="-1" autofocus>"How to play"</h2>
       <Basics/>
-      <p>
-        "Yellow letters are printed, and are always right. A suitcase has a sticker for each traveler who reads it, and clicking it again turns to the next of them."
-      </p>
-      <p>
-        "Each subject has a built-in word list, which you can peek at. By those lists, every flight has exactly one solution."
-      </p>
+      <FinerPoints/>
       <shortcuts.Sheet class="wide-only" commands={keys.commands}/>
       <button class="primary" on.click={@is_open = false}>"Back to the belt"</button>
     </Dialog>
@@ -26,7 +21,7 @@ pub view HelpButton() {
 }
 
 pub view Basics() {
-  <ul class="basics">
+  <ul class="basics points">
     <Point icon={icons.eye} lead="They're too tired to look at every bag.">
       "Each traveler starts at their own mark and reads every second, third or fourth suitcase, counting clockwise."
     </Point>
@@ -35,6 +30,17 @@ pub view Basics() {
     </Point>
     <Point icon={icons.house} lead="Then run the belt.">
       "Whoever reads a word goes home. If you spoil it later, they come back."
+    </Point>
+  </ul>
+}
+
+view FinerPoints() {
+  <ul class="points">
+    <Point icon={icons.tag} lead="Yellow letters are printed, and always right.">
+      "A suitcase has a sticker for each of its readers. Click it again to turn to the next."
+    </Point>
+    <Point icon={icons.book_open} lead="Each subject has a word list.">
+      "Peek at it whenever you like. By those lists, every flight has exactly one solution."
     </Point>
   </ul>
 }

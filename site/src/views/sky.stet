@@ -1,17 +1,23 @@
 // The airfield outside. The moon crosses the window from flight to flight, and then dawn comes.
 
-const width = 1600
+// The drawing is wider than any screen, so that its sides are cropped and never its top.
+const left = -1200
+const width = 4000
 
 pub view Sky(hour: Int) {
   <svg
     class="sky hour-{hour}"
-    viewBox="0 0 {width} 100"
+    viewBox="{left} 0 {width} 100"
     preserveAspectRatio="xMidYMax slice"
     aria-hidden="true"
   >
     <g class="stars">
-      for star in 0..70 {
-        <circle cx={star * star * 37 % width} cy={star * 29 % 70} r={0.6 + 0.3 * F64(star % 3)}/>
+      for star in 0..170 {
+        <circle
+          cx={left + star * star * 37 % width}
+          cy={star * 29 % 70}
+          r={0.6 + 0.3 * F64(star % 3)}
+        />
       }
     </g>
     <path
@@ -20,12 +26,12 @@ pub view Sky(hour: Int) {
       style.translate="{350 + 55 * hour}px {10 + 3 * (hour - 3) * (hour - 3)}px"
     />
     <g class="airfield">
-      <path d="M 0 100 V 88 H 60 q 60 -26 120 0 H 1380 q 70 -30 140 0 H {width} V 100 Z"/>
+      <path d="M {left} 100 V 88 H 60 q 60 -26 120 0 H 1380 q 70 -30 140 0 H {width} V 100 Z"/>
       <ControlTower/>
       <ParkedPlane/>
     </g>
-    <path class="runway" d="M 0 95 H {width}"/>
-    for pane in 1..8 { <path class="frame" d="M {pane * 200 - 30} 0 v 100"/> }
+    <path class="runway" d="M {left} 95 H {width}"/>
+    for pane in 1..20 { <path class="frame" d="M {left + pane * 200 - 30} 0 v 100"/> }
   </svg>
 }
 
