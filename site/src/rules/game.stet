@@ -16,6 +16,9 @@ pub type Game {
     @printed[place] is none
       or (@printed[place] == @puzzle.solution[place] and @letters[place] == @printed[place])
   }
+  claim every place in 0..place_count {
+    if @puzzle.printed[place] is not none { @printed[place] is not none }
+  }
   claim @is_home.size == @puzzle.travelers.size
   // Nobody is at home unless the belt, as it is now, reads a word to them.
   claim every who in 0..@is_home.size {
@@ -45,6 +48,8 @@ pub fn Game.choices(self, who: Int) -> Choices {
 
 // Whether every reading works, so that running the belt would send everyone home.
 pub fn Game.is_ready(self) -> Bool {
+  claim result == every traveler in @puzzle.travelers { reads_a_word(traveler, @letters) }
+
   @puzzle.travelers.all(traveler => traveler.mood(@letters) == :satisfied)
 }
 
@@ -103,6 +108,8 @@ pub fn Game.place_to_hint(self, preferred: [Place]) -> Place? {
 }
 
 pub fn Game.print_hint(edit self, place: Place) {
+  claim @printed[place] == @puzzle.solution[place]
+
   var wanted = copy @letters
   wanted[place] = @puzzle.solution[place]
   @reletter(wanted)
