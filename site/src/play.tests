@@ -41,12 +41,13 @@ test "a traveler who went home comes back if their word is spoiled" {
   )
 }
 
-test "nothing can be typed on a moving belt, and a run can be skipped but not by a double click" {
+test "nothing can be typed on a moving belt, and a double click runs it or skips it just once" {
+  set_time_limit(120s)
   tab = open_muted("/")
   tab.double_click("Run the belt")
   wait(1s)
   type_words(tab, "breeze")
-  tab.click("Skip ahead")
+  tab.double_click("Skip ahead")
   expect shown_belt(tab) == opening_belt
   expect tab.has_text(css(".announcement"), "Nobody could read a word.")
 

@@ -22,11 +22,10 @@ pub view Controls() {
       is_useful={play.game.letters != play.game.printed}
       on.use={play.clear()}
     />
-    // A hint can't be undone, so the second half of a double click doesn't take one.
     <button
       data-tip="Print one right letter"
       disabled={not play.can_edit or play.game.is_ready()}
-      on.click={if event.click_count <= 1 { play.hint() }}
+      on.click={if is_first_click(event) { play.hint() }}
     >
       <Icon name={icons.lightbulb}/>"Hint"
     </button>
@@ -34,7 +33,7 @@ pub view Controls() {
     <button
       class="run"
       class.primary={play.game.is_ready() and not play.is_running}
-      on.click={run_or_skip()}
+      on.click={if is_first_click(event) { run_or_skip() }}
     >
       if play.is_running {
         <Icon name={icons.skip_forward}/>"Skip ahead"
@@ -56,12 +55,12 @@ view Tool(label: Str, icon: icons.Drawing, is_useful: Bool, on.use) {
   </button>
 }
 
-// The second half of a double click mustn't skip the run that the first half started.
+// The second half of a double click mustn't take a second hint, or reverse the first half's run or
+// skip.
+fn is_first_click(event: PointerEvent) -> Bool { event.click_count <= 1 }
+
 fn run_or_skip() {
-  match play.step {
-    none => play.run_belt()
-    some(step) => if step >= 2 { play.skip_run() }
-  }
+  if play.is_running { play.skip_run() } else { play.run_belt() }
 }
 
 pub view SoundButton() {
