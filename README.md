@@ -57,5 +57,4 @@ The page uses Stet's look, icons, dialog, tooltips, shortcuts and extra/undo. It
 - **tabs,** for the flights, since they'd take the arrow keys that move along a word.
 - **combobox,** for the word list, since the belt filters that list and there's no field to type in.
 - **toasts,** since news belongs with the traveler that it's about, in the announcement line, and a toast would cover a phone's keypad.
-
-The list of travelers is a set of controls in a fixed order, and not a table.
+- **extra/data_table,** for the travelers, who are a few controls in a fixed order, with nothing to sort or filter.

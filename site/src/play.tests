@@ -1,4 +1,4 @@
-import test_tabs { css, wait }
+import test_tabs { BrowserTab, css, wait }
 import ./helpers { open_muted, opening_belt, shown_belt, solved_belt, type_words, verdicts }
 
 with test_tabs
@@ -12,16 +12,14 @@ test "each traveler reads the suitcases as they pass, and then everyone goes hom
   // That's six and a half steps, so suitcase 9 has just passed Ada, who stands at 55 degrees.
   wait(1700ms)
   expect tab.texts(css(".bubble")) == ["BR", "YEME", "HEL"]
-  expect tab.attribute(css("[aria-label='Suitcase 9']"), "transform")?.starts_with("rotate(4")
-    == true
+  expect 38.0 < angle_of_suitcase(tab, 9) < 45.0
   expect tab.texts(css(".suitcase.watched")) == ["E", "L"]
   expect tab.count(css(".hop.lit")) == 1 + 3 + 2
   wait(1s)
   expect tab.texts(css(".gone .bubble")) == ["YEMEN"]
   wait(5s)
   expect verdicts(tab) == ["home", "home", "home"] and tab.is_visible("Everyone has gone home.")
-  expect tab.attribute(css("[aria-label='Suitcase 9']"), "transform")?.starts_with("rotate(221.54)")
-    == true
+  expect angle_of_suitcase(tab, 9) == 221.54
 
   tab.press("backspace")
   expect shown_belt(tab) == solved_belt
@@ -63,4 +61,10 @@ test "for someone who asks for less motion, a run is over at once" {
   type_words(tab, "breeze yemen")
   tab.click("Run the belt")
   expect tab.has_text(css(".announcement"), "Ada and Bo went home.")
+}
+
+// The degrees clockwise from the top at which a suitcase is drawn.
+fn angle_of_suitcase(tab: BrowserTab, number: Int) -> F64 {
+  transform = tab.attribute("Suitcase {number}", "transform") else panic("it isn't placed")
+  transform.cut(')').0.strip_prefix("rotate(")?.to_float() else panic("it isn't turned")
 }

@@ -19,6 +19,7 @@ test "the drawing shows the route of whoever reads the suitcase that's picked" {
 
   // Place 9 is 8/13 of the way round, and the first hop goes from there to place 11.
   expect tab.attribute(css(".selected .mark"), "transform") == "rotate(221.54)"
+  expect tab.attribute(css(".selected .spot"), "transform") == "translate(-230.1 259.7)"
   expect tab.count(css(".hop.lit")) == 4
   expect tab.attribute(css(".hop.lit:first-child"), "d")
     == "M -98.1 110.8 Q -74.8 28.4 -146.9 -17.8"
