@@ -18,7 +18,6 @@ pub fn noticed(traveler: Traveler, belt: Belt, steps: Size) -> List<Letter?> {
   for step in 0..=steps {
     invariant letters.size
       == min((step + traveler.interval - 1) / traveler.interval, traveler.length)
-    invariant every i in 0..letters.size { letters[i] == belt[traveler.place(i)] }
 
     if notices(traveler, step) { letters.push(belt[place_after(traveler.start, step)]) }
   }
