@@ -29,3 +29,8 @@ pub fn parse_belt(text: Str) -> Belt {
   for place in 0..min(text.size, place_count) { belt[place] = Letter.of(text[place]) }
   belt
 }
+
+// Whether `whole` can be reached from `part` just by filling in blanks.
+pub spec fn is_part_of(part: Belt, whole: Belt) -> Bool {
+  every place in 0..place_count { part[place] is none or part[place] == whole[place] }
+}

@@ -1,5 +1,5 @@
 // A puzzle that's being played.
-import ./belt { Belt, Place, all_places, place_count }
+import ./belt { Belt, Place, all_places, is_part_of, place_count }
 import ./puzzle { Puzzle }
 import ./travelers { Mood, reads_a_word }
 
@@ -24,8 +24,16 @@ pub type Game {
   claim every who in 0..@is_home.size {
     if @is_home[who] { reads_a_word(@puzzle.travelers[who], @letters) }
   }
+  // No move swaps the puzzle or takes back a printed letter, and only a hint prints one.
+  claim every method {
+    @puzzle == old @puzzle and is_part_of(old @printed, @printed)
+  }
+  claim every method except [print_hint] { @printed == old @printed }
 
 pub fn Game.new(take puzzle: Puzzle) -> Game {
+  claim result.puzzle == puzzle
+  claim result.letters == puzzle.printed and result.printed == puzzle.printed
+
   is_home = List.filled(puzzle.travelers.size, false)
   Game { letters: puzzle.printed, printed: puzzle.printed, is_home, puzzle }
 }
@@ -104,11 +112,29 @@ pub fn Game.send_home_among(edit self, group: [Int]) {
 
 // The first of these places whose letter is missing or wrong, or else any such place.
 pub fn Game.place_to_hint(self, preferred: [Place]) -> Place? {
+  // A hint is never wasted on a letter that's right, or refused while one isn't.
+  claim match result {
+    some(place) => @letters[place] != @puzzle.solution[place] and @printed[place] is none
+    none => @letters == @puzzle.solution
+  }
+
+  prove every place in 0..place_count { all_places[place] == place }
+  prove every place in 0..place_count { (preferred + all_places)[preferred.size + place] == place }
   (preferred + all_places).first_where(place => @letters[place] != @puzzle.solution[place])
 }
 
 pub fn Game.print_hint(edit self, place: Place) {
   claim @printed[place] == @puzzle.solution[place]
+  claim every other in 0..place_count {
+    if other != place {
+      @printed[other] == old @printed[other] and @letters[other] == old @letters[other]
+    }
+  }
+
+  // Correcting a letter may spoil someone's word, and then they come back.
+  claim every who in 0..@is_home.size {
+    @is_home[who] == (old @is_home[who] and reads_a_word(@puzzle.travelers[who], @letters))
+  }
 
   var wanted = copy @letters
   wanted[place] = @puzzle.solution[place]

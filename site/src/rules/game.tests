@@ -49,3 +49,10 @@ test "a hint replaces a wrong letter, and stays" {
   game.reletter(blank_belt)
   expect spell(game.letters) == "ZT.O..O.R..CL" and game.hints() == [6]
 }
+
+test "a hint keeps the earlier ones, and the player's other letters, right or wrong" {
+  var game = with_letters("..X.C.X......")
+  game.print_hint(6)
+  game.print_hint(9)
+  expect spell(game.letters) == "ZTXOC.O.RA.CL" and spell(game.printed) == "ZT.O..O.RA.CL"
+}

@@ -35,6 +35,7 @@ test "hints alone can finish the belt" {
   tab = open_tab("/")
   for _ in 0..7 { tab.click("Hint") }
   expect shown_belt(tab) == solved_belt and tab.is_disabled("Hint")
+  expect tab.count(css(".suitcase.printed")) == 13 and tab.is_disabled("Clear the belt")
 }
 
 test "a run plays through with the sound on" {
