@@ -2,6 +2,8 @@ import widgets/tooltips { Tooltips }
 import ./keys
 import ./play
 import ./rules/flights { first_flight }
+import ./rules/game { Game }
+import ./rules/saved { SavedGame }
 import ./views/announcement { Announcement }
 import ./views/board { Board }
 import ./views/carousel { Carousel }
@@ -11,6 +13,11 @@ import ./views/header { Header }
 import ./views/help { Basics, HelpButton }
 import ./views/keypad { Keypad }
 import ./views/word_list { WordList }
+
+// Apart from resuming a save, the page sends people home only by a run, and prints only by Hint.
+claim never uses Game.send_home except [play.run_belt, play.skip_run]
+claim never uses Game.send_home_among except [SavedGame.resume]
+claim never uses Game.print_hint except [play.hint, SavedGame.resume]
 
 view Page() {
   <div id="terminal" class="dark" tabindex="-1" on.keydown={keys.press(event)}>

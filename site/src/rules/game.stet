@@ -29,10 +29,17 @@ pub type Game {
     @puzzle == old @puzzle and is_part_of(old @printed, @printed)
   }
   claim every method except [print_hint] { @printed == old @printed }
+  // Only a run sends anyone home, or a save that remembers one.
+  claim every method except [send_home, send_home_among] {
+    every who in 0..@is_home.size {
+      if @is_home[who] { old @is_home[who] }
+    }
+  }
 
 pub fn Game.new(take puzzle: Puzzle) -> Game {
   claim result.puzzle == puzzle
   claim result.letters == puzzle.printed and result.printed == puzzle.printed
+  claim not result.is_home.has(true) and not result.is_won()
 
   is_home = List.filled(puzzle.travelers.size, false)
   Game { letters: puzzle.printed, printed: puzzle.printed, is_home, puzzle }
@@ -62,6 +69,8 @@ pub fn Game.is_ready(self) -> Bool {
 }
 
 pub fn Game.is_won(self) -> Bool {
+  claim result == every who in 0..@puzzle.travelers.size { @is_home[who] }
+
   // Pleasing the travelers one at a time isn't enough. Their words have to be there all at once.
   claim if result {
     every traveler in @puzzle.travelers { reads_a_word(traveler, @letters) }
@@ -102,11 +111,19 @@ pub fn Game.send_home(edit self) {
   }
 
   claim @letters == old @letters
+  claim @is_won() == old @is_ready()
 
   @is_home = @puzzle.travelers.map(traveler => traveler.mood(@letters) == :satisfied)
 }
 
+// This restores what came of an earlier run, for a game that was saved.
 pub fn Game.send_home_among(edit self, group: [Int]) {
+  claim every who in 0..@is_home.size {
+    @is_home[who] == (group.has(who) and reads_a_word(@puzzle.travelers[who], @letters))
+  }
+
+  claim @letters == old @letters
+
   @is_home = List.filled_by(@is_home.size, who => group.has(who) and @mood(who) == :satisfied)
 }
 
