@@ -52,6 +52,28 @@ pub fn Game.mood(self, who: Int) -> Mood { @puzzle.travelers[who].mood(@letters)
 pub data Choices { fitting: List<Text>, clashing: List<Text>, ruled_out: List<Text> }
 
 pub fn Game.choices(self, who: Int) -> Choices {
+  spec reader = @puzzle.travelers[who]
+  spec listed = reader.subject.words()
+  claim result.fitting == listed.filter(word => reader.fits(word, @letters))
+  claim every word: Text {
+    result.clashing.has(word)
+      == (listed.has(word) and reader.fits(word, @printed) and not reader.fits(word, @letters))
+  }
+
+  claim every word: Text {
+    result.ruled_out.has(word)
+      == (listed.has(word) and word.size == reader.length and not reader.fits(word, @printed))
+  }
+
+  // No word is lost between the groups, or is in two of them.
+  claim every word in listed {
+    Int(result.fitting.has(word)) + Int(result.clashing.has(word)) + Int(result.ruled_out.has(word))
+      == Int(word.size == reader.length)
+  }
+
+  // Peek never tells the player that the right word is ruled out.
+  claim every word in result.ruled_out { not reader.fits(word, @puzzle.solution) }
+
   traveler = @puzzle.travelers[who]
   words = traveler.subject.words().filter(word => word.size == traveler.length)
   Choices {

@@ -47,6 +47,15 @@ pub fn Traveler.fits(self, word: Str, belt: Belt) -> Bool {
 }
 
 pub fn Traveler.fitting_words(self, belt: Belt) -> List<Text> {
+  claim every word: Text {
+    result.has(word) == (@subject.words().has(word) and @fits(word, belt))
+  }
+
+  claim result.size == @subject.words().count(word => @fits(word, belt))
+
+  // Nobody is left waiting with "0 words fit", or called stuck while Peek offers them a word.
+  claim result.is_empty() == (@mood(belt) == :stuck)
+
   @subject.words().filter(word => @fits(word, belt))
 }
 
@@ -73,6 +82,8 @@ pub fn Traveler.mood(self, belt: Belt) -> Mood {
 // Returns the belt with a word written along the route, over any letters that were there.
 pub fn Traveler.write(self, word: Str, belt: Belt) -> Belt {
   require word.size == @length
+  claim every i in 0..@length { result[@place(i)] == Letter.of(word[i]) }
+  claim every place in 0..place_count { @route().has(place) or result[place] == belt[place] }
 
   var written = belt
   for position in 0..@length { written[@place(position)] = Letter.of(word[position]) }

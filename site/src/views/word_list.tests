@@ -21,3 +21,16 @@ test "a stuck traveler's list shows what would fit if the player's letters were 
   tab.click("YEMEN")
   expect tab.texts(css(".fitting button")) == ["YEMEN"] and tab.count(css(".clashing")) == 0
 }
+
+test "each group has its own words, and the list follows the selected traveler" {
+  tab = open_tab("/?night=1&flight=6")
+  tab.click(css("summary"))
+  expect tab.texts(css(".fitting button")) == ["RHEA", "WREN"]
+
+  // This vehicle has three letters, and the A in the middle is printed.
+  tab.click(css(".board .who-4 .about"))
+  tab.press("c")
+  expect tab.texts(css(".fitting button")) == ["CAB", "CAR"]
+  expect tab.texts(css(".clashing button")) == ["VAN"]
+  expect tab.texts(css(".ruled-out")) == ["ARK BUS JET TUG"]
+}
