@@ -18,6 +18,7 @@ test "every flight of the year can be built, and has just one solution" {
     built = Flight { night, number }.puzzle()
     expect built.travelers.size == [3, 4, 4, 5, 6, 7][number - 1]
     expect solver.has_one_solution(built.travelers, built.printed, 30)
+    expect solver.every_solution(built.travelers, built.printed) == [built.solution]
   }
 }
 

@@ -1,4 +1,6 @@
-import ./belt { Belt, blank_belt, parse_belt }
+import random
+import ./belt { Belt, Letter, all_places, blank_belt, parse_belt }
+import ./flights { Flight, Night, flights_a_night }
 import ./travelers { Traveler }
 
 // They read places 0, 2, 4, 6 and 6, 9, 12, so the bird's last letter is the drink's first.
@@ -32,7 +34,7 @@ test "it agrees with trying every pair of words" (
   pick: u8,
   hidden: u16,
 ) {
-  solutions = every_solution(first, second, blank_belt)
+  solutions = every_solution([first, second], blank_belt)
   var belt = if solutions.is_empty() {
     blank_belt
   } else {
@@ -43,13 +45,48 @@ test "it agrees with trying every pair of words" (
     if (hidden >> place) & 1 == 1 { belt[place] = none }
   }
 
-  is_unique = every_solution(first, second, belt).size == 1
+  is_unique = every_solution([first, second], belt).size == 1
   expect has_one_solution([first, second], belt, 100_000) == is_unique
 }
 
-fn every_solution(first: Traveler, second: Traveler, belt: Belt) -> List<Belt> {
-  first.fitting_words(belt).flat_map(word => {
-    written = first.write(word, belt)
-    second.fitting_words(written).map(other => second.write(other, written))
-  })
+test "it agrees with brute force for each size of flight, whichever letters are hidden" (
+  night: Night,
+  seed: u32,
+) {
+  set_time_limit(5m)
+  built = Flight { night, number: each(1..=flights_a_night) }.puzzle()
+  var rng = random.new(seed), belt = copy built.solution
+  for place in rng.sample(all_places, 13) {
+    // Another suitcase's letter usually leaves no solution, and enough blanks leave several.
+    for letter in [built.solution[rng.below(13)], none] {
+      belt[place] = letter
+      is_unique = every_solution(built.travelers, belt).size == 1
+      expect has_one_solution(built.travelers, belt, 100_000) == is_unique
+    }
+  }
+}
+
+// Tries every word for each traveler in turn. It shares only the word lists with the solver, and
+// even counts out the routes for itself, so that it can judge both the solver and the builder.
+pub fn every_solution(travelers: [Traveler], belt: Belt) -> List<Belt> {
+  first = travelers.first() else return [belt]
+  var found = List<Belt>()
+  for word in first.subject.words() {
+    written = with_word(belt, first, word) else continue
+    found.append(every_solution(travelers[1..], written))
+  }
+
+  found
+}
+
+fn with_word(belt: Belt, traveler: Traveler, word: Str) -> Belt? {
+  if word.size != traveler.length { return none }
+  var written = belt, place = traveler.start
+  for letter in word.bytes {
+    if written[place] is some(there) and there != letter { return none }
+    written[place] = Letter.of(letter)
+    place = (place + traveler.interval) % 13
+  }
+
+  written
 }
