@@ -22,11 +22,16 @@ const entries_by_clue = index_familiar_words()
 
 // Most drafts come to a dead end, and starting again is quicker than backing out of one.
 pub fn build(recipe: Recipe, edit rng: Rng) -> Puzzle {
+  claim result.has_one_solution()
+
   loop {
     draft = letter_belt(recipe, edit rng) else continue
     printed = choose_printed(draft, recipe, edit rng) else continue
+    spec unsorted = draft.travelers
     clockwise = draft.travelers.sorted_by(traveler => traveler.start)
-    return Puzzle.of(clockwise, draft.belt, printed) else panic("the belt doesn't work")
+    built = Puzzle.of(clockwise, draft.belt, printed) else panic("the belt doesn't work")
+    proof the_words_settle_the_belt(built, unsorted)
+    return built
   }
 }
 
@@ -96,6 +101,8 @@ fn Draft.has_room_for(self, route: [Place], recipe: Recipe) -> Bool {
 
 // Picks letters to print that leave just one solution, and give nobody their whole word.
 fn choose_printed(draft: Draft, recipe: Recipe, edit rng: Rng) -> Belt? {
+  claim if result is some(chosen) { solver.has_no_second_solution(draft.travelers, chosen) }
+
   for _ in 0..printings_per_belt {
     var printed = blank_belt
     for place in rng.sample(all_places, recipe.printed) { printed[place] = draft.belt[place] }
@@ -120,4 +127,20 @@ fn index_familiar_words() -> Map<Clue, List<Entry>> {
   }
 
   index
+}
+
+// Every suitcase has a reader, so two belts that read alike are the same belt.
+proof fn the_words_settle_the_belt(built: Puzzle, people: [Traveler]) {
+  require is_permutation(people, built.travelers)
+  require solver.has_no_second_solution(people, built.printed)
+  claim built.has_one_solution()
+
+  prove solver.solves(built.solution, people, built.printed)
+  prove every finished: Belt {
+    if solver.solves(finished, built.travelers, built.printed) { finished == built.solution }
+  } by {
+    prove solver.solves(finished, people, built.printed)
+    prove solver.read_alike(finished, built.solution, built.travelers)
+    prove every place in 0..place_count { finished[place] == built.solution[place] }
+  }
 }

@@ -43,6 +43,8 @@ pub fn flights_of(night: Night) -> List<Flight> {
 
 // A flight is the same puzzle for everyone, so its address can be shared.
 pub fn Flight.puzzle(self) -> Puzzle {
+  claim result.has_one_solution()
+
   var rng = random.stream(@night, @number)
   builder.build(recipe(@number), edit rng)
 }

@@ -1,5 +1,6 @@
 // A puzzle is a complete working belt, with most of its letters hidden.
 import ./belt { Belt, Place, place_count }
+import ./solver { solves }
 import ./travelers { Traveler, reads_a_word }
 
 // `printed` has the letters that the player starts with. Only `Puzzle.of` can make a Puzzle.
@@ -20,6 +21,10 @@ pub type Puzzle {
 
 // Returns none unless the solution works, and the printed letters come from it.
 pub fn Puzzle.of(take travelers: List<Traveler>, solution: Belt, printed: Belt) -> Puzzle? {
+  claim if result is some(made) {
+    made.travelers == travelers and made.solution == solution and made.printed == printed
+  }
+
   if travelers.any(traveler => traveler.mood(solution) != :satisfied) { return none }
   for place in 0..place_count {
     if solution[place] is none { return none }
@@ -28,6 +33,13 @@ pub fn Puzzle.of(take travelers: List<Traveler>, solution: Belt, printed: Belt) 
   }
 
   Puzzle { travelers, solution, printed }
+}
+
+// Whether the working belt is the one and only way to finish the printed letters.
+pub spec fn Puzzle.has_one_solution(self) -> Bool {
+  every finished: Belt {
+    solves(finished, @travelers, @printed) == (finished == @solution)
+  }
 }
 
 // A traveler is known by their index, which is called `who` throughout.
