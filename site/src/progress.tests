@@ -61,3 +61,20 @@ test "the game can be played when its save is damaged, and storage is full" {
   wait(8s)
   expect tab.is_visible("Everyone has gone home.")
 }
+
+// The other tests would miss a change to how a save is written, if it were read the same new way.
+test "a save that's already in someone's browser opens on its own flights" {
+  tab = open_muted("/")
+  save = """
+    \{"latest":\{"night":323,"number":4},"cleared":[1],"games":[
+      [0,\{"letters":".EBN.ZRMYEE.X","hints":[3],"gone_home":[0]}],
+      [1935,\{"letters":"QQQQQQQQQQQQQ","hints":[],"gone_home":[]}]]}
+    """
+  tab.store(:local, "progress", save)
+  tab.visit("/")
+  expect tab.address() == "/?night=323&flight=4" and shown_belt(tab) == "QPQQQQQAQQQQU"
+  tab.visit("/?night=1&flight=1")
+  expect shown_belt(tab) == ".EBN.ZRMYEE.X" and verdicts(tab) == ["home", "stuck", "1 word fits"]
+  expect tab.texts(css(".suitcase.printed")).join("") == "BNRMYEE"
+  expect tab.texts(css(".flight.cleared b")) == ["00:20"]
+}

@@ -20,15 +20,24 @@ pub fn letter_of(key: Str) -> Letter? {
 
 // Writes letters as text, with a dot for each blank.
 pub fn spell(letters: [Letter?]) -> Text {
+  claim result.size == letters.size
+  claim every i, slot in letters { result[i] == (slot else '.') }
+
   letters.map(slot => if slot is some(letter) { "{Char(letter)}" } else { "." }).join("")
 }
 
 // Reads what `spell` wrote. Anything that's missing or isn't a capital letter is a blank.
 pub fn parse_belt(text: Str) -> Belt {
+  claim every place in 0..place_count {
+    result[place] == if place < text.size { Letter.of(text[place]) } else { none }
+  }
+
   var belt = blank_belt
   for place in 0..min(text.size, place_count) { belt[place] = Letter.of(text[place]) }
   belt
 }
+
+pub proof fn a_belt_reads_back(belt: Belt) { claim parse_belt(spell(belt)) == belt }
 
 // Whether `whole` can be reached from `part` just by filling in blanks.
 pub spec fn is_part_of(part: Belt, whole: Belt) -> Bool {

@@ -61,3 +61,8 @@ pub fn Flight.next(self) -> Flight {
   if @number < flights_a_night { return Flight { night: @night, number: @number + 1 } }
   Flight { night: @night % night_count + 1, number: 1 }
 }
+
+// Games are saved by their flight's index, so one flight's save never replaces another's.
+pub proof fn no_index_is_shared(one: Flight, other: Flight) {
+  claim if one.index() == other.index() { one == other }
+}

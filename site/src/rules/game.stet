@@ -101,9 +101,19 @@ pub fn Game.is_won(self) -> Bool {
   @is_home.all(is_home => is_home)
 }
 
-pub fn Game.gone_home(self) -> List<Int> { @puzzle.everyone().filter(who => @is_home[who]) }
+pub fn Game.gone_home(self) -> List<Int> {
+  claim every who: Int {
+    result.has(who) == (0 <= who < @is_home.size and @is_home[who])
+  }
+
+  @puzzle.everyone().filter(who => @is_home[who])
+}
 
 pub fn Game.hints(self) -> List<Place> {
+  claim every place in 0..place_count {
+    result.has(place) == (@printed[place] is not none and @puzzle.printed[place] is none)
+  }
+
   all_places.filter(place => @printed[place] != @puzzle.printed[place])
 }
 
