@@ -1,5 +1,5 @@
 import random
-import test_tabs { css }
+import test_tabs { BrowserTab, css }
 import ./helpers { open_muted, shown_belt, shown_readings, verdicts }
 import ./rules/subjects { Subject }
 
@@ -17,6 +17,19 @@ const routes: List<(Subject, List<Int>)> = [
   (:animal, [9, 13, 4, 8, 12]),
 ]
 
+// They read DAHLIA, PICK, LILAC and KOALA.
+const answer: Str = "LDPAIHCLKIIAO"
+const opening: Str = "L.P...C......"
+
+// What the page should show, worked out without the rules' code. A blank is a dot.
+type Model { letters: List<u8>, printed: List<u8>, is_home: List<Bool> }
+type Move = right_letter | wrong_letter | hint | clear | run | reload | change_tabs
+
+const some_moves: List<Move> = [
+  :right_letter, :right_letter, :right_letter, :right_letter, :right_letter, :right_letter,
+  :wrong_letter, :wrong_letter, :hint, :hint, :clear, :run, :run, :run, :reload, :change_tabs,
+]
+
 test "whatever is typed, the board agrees with the suitcases and the word lists" {
   set_time_limit(120s)
   var rng = random.new(each(1..=3))
@@ -29,6 +42,90 @@ test "whatever is typed, the board agrees with the suitcases and the word lists"
       expect readings[who] == reading and shown_verdicts[who] == verdict_on(reading, subject)
     }
   }
+}
+
+test "a flight that's played at random in two tabs agrees with a plain model, until it's cleared" {
+  set_time_limit(120s)
+  var rng = random.new(each(1..=4))
+  var tabs = [open_muted("/?night=1&flight=3"), open_muted("/?night=1&flight=3")]
+  var model = Model {
+    letters: opening.bytes,
+    printed: opening.bytes,
+    is_home: List.filled(4, false),
+  }
+
+  while model.is_home.has(false) {
+    match some_moves[rng.below(some_moves.size)] {
+      :right_letter => if rng.choice(model.wrong_places()) is some(place) {
+        model.type_letter(tabs[0], place, answer[place])
+      }
+      :wrong_letter => model.type_letter(tabs[0], rng.below(13), 'E')
+      :hint => model.take_hint(tabs[0])
+      :clear => if model.letters != model.printed {
+        tabs[0].click("Clear the belt")
+        model.letters = model.printed
+      }
+      :run => {
+        tabs[0].click("Run the belt")
+        tabs[0].click("Skip ahead")
+        model.is_home.fill(true)
+      }
+      :reload => tabs[0].reload()
+      :change_tabs => tabs.reverse()
+    }
+
+    for who in 0..routes.size {
+      if model.verdict(who) != "ready" { model.is_home[who] = false }
+    }
+
+    for tab in tabs { model.expect_shown_in(tab) }
+  }
+}
+
+fn Model.wrong_places(self) -> List<Int> {
+  List.filled_by(13, place => place).filter(place => @letters[place] != answer[place])
+}
+
+fn Model.type_letter(edit self, tab: BrowserTab, place: Int, letter: u8) {
+  if @printed[place] != '.' { return }
+  tab.click("Suitcase {place + 1}")
+  tab.press("{Char(letter)}".lower_ascii())
+  @letters[place] = letter
+}
+
+// The page may pick any suitcase whose letter is missing or wrong.
+fn Model.take_hint(edit self, tab: BrowserTab) {
+  wrong = @wrong_places()
+  expect tab.is_disabled("Hint") == wrong.is_empty()
+  if wrong.is_empty() { return }
+  tab.click("Hint")
+  hinted = wrong.first_where(place => is_printed(tab, place)) else panic("no letter was corrected")
+  @letters[hinted] = answer[hinted]
+  @printed[hinted] = answer[hinted]
+}
+
+fn Model.verdict(self, who: Int) -> Text {
+  (subject, suitcases) = routes[who]
+  verdict_on(suitcases.map(number => @letters[number - 1]).utf8_lossy(), subject)
+}
+
+fn Model.expect_shown_in(self, tab: BrowserTab) {
+  expect shown_belt(tab) == @letters.utf8_lossy()
+  for place, letter in @printed { expect is_printed(tab, place) == (letter != '.') }
+  shown_verdicts = verdicts(tab)
+  for who, is_home in @is_home {
+    expect shown_verdicts[who] == if is_home { "home" } else { @verdict(who) }
+    expect tab.count(css(".figure.who-{who}.gone")) == Int(is_home)
+    expect tab.count(css(".figure.who-{who}.stuck")) == Int(@verdict(who) == "stuck")
+  }
+
+  is_cleared = not @is_home.has(false)
+  expect tab.is_visible("Next flight") == is_cleared
+  expect tab.count(css(".flight.cleared")) == Int(is_cleared)
+}
+
+fn is_printed(tab: BrowserTab, place: Int) -> Bool {
+  tab.count(css(".printed[aria-label='Suitcase {place + 1}']")) == 1
 }
 
 fn verdict_on(reading: Str, subject: Subject) -> Text {
