@@ -19,6 +19,9 @@ claim never uses Game.send_home except [play.run_belt, play.skip_run]
 claim never uses Game.send_home_among except [SavedGame.resume]
 claim never uses Game.print_hint except [play.hint, SavedGame.resume]
 
+// A new game has no hints, so only "Play it again" may start one in place of the saved game.
+claim never uses Game.new except [play.start_over, SavedGame.resume]
+
 view Page() {
   <div id="terminal" class="dark" tabindex="-1" on.keydown={keys.press(event)}>
     <Header/>
