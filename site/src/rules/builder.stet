@@ -138,9 +138,5 @@ proof fn the_words_settle_the_belt(built: Puzzle, people: [Traveler]) {
   prove solver.solves(built.solution, people, built.printed)
   prove every finished: Belt {
     if solver.solves(finished, built.travelers, built.printed) { finished == built.solution }
-  } by {
-    prove solver.solves(finished, people, built.printed)
-    prove solver.read_alike(finished, built.solution, built.travelers)
-    prove every place in 0..place_count { finished[place] == built.solution[place] }
   }
 }

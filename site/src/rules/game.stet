@@ -167,7 +167,6 @@ pub fn Game.place_to_hint(self, preferred: [Place]) -> Place? {
     none => @letters == @puzzle.solution
   }
 
-  prove every place in 0..place_count { all_places[place] == place }
   prove every place in 0..place_count { (preferred + all_places)[preferred.size + place] == place }
   (preferred + all_places).first_where(place => @letters[place] != @puzzle.solution[place])
 }

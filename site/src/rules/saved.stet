@@ -30,7 +30,6 @@ pub fn SavedGame.resume(self, take puzzle: Puzzle) -> Game {
 
   var game = Game(puzzle)
   for at, hint in @hints {
-    invariant game.puzzle == old puzzle
     invariant every place in 0..place_count {
       game.printed[place]
         == if @hints[..at].has(place) {
@@ -51,6 +50,4 @@ pub fn SavedGame.resume(self, take puzzle: Puzzle) -> Game {
 // A reload loses no letter or hint, and brings nobody back or sends them home.
 pub proof fn a_game_resumes_as_it_was_saved(game: Game) {
   claim SavedGame.of(game).resume(game.puzzle) == game
-
-  belt.a_belt_reads_back(game.letters)
 }

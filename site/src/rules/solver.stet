@@ -57,7 +57,6 @@ fn Search.explore(edit self, travelers: [Traveler], belt: Belt, patience: Int) {
   words = next.fitting_words(belt)
   proof a_solution_uses_a_fitting_word(travelers, belt, next, words)
   for at, word in words {
-    invariant @solutions >= old @solutions and @words_tried >= old @words_tried
     invariant every two: Two {
       @has_counted(
         old @solutions + two.solutions_using(words[..at], next, travelers, belt),
@@ -70,6 +69,8 @@ fn Search.explore(edit self, travelers: [Traveler], belt: Belt, patience: Int) {
     written = next.write(word, belt)
     proof writing_its_word_keeps_a_solution(travelers, unsatisfied, belt, next, word, written)
     @explore(unsatisfied, written, patience)
+
+    // Whatever solutions use this word are solutions of what was just explored.
     prove every two: Two {
       two.solutions_using(words[..at + 1], next, travelers, belt)
         <= two.solutions_using(words[..at], next, travelers, belt)
