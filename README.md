@@ -22,20 +22,32 @@ A word counts if it's on its subject's built-in list. The lists were written by 
 
 ## The rules that it keeps
 
-These are proved, for every belt and every traveler.
+These are proved, for every belt and every traveler, whatever the lists hold.
 
 - **A traveler reads exactly the places reached by counting their interval round the loop,** from their mark, and never reads one twice. Counting the suitcases that pass on the running belt gives the same letters, and a run is long enough for everyone to finish.
-- **Every puzzle has a complete working belt behind it.** Its printed letters come from that belt, and each suitcase has a reader. This holds because every puzzle is checked as it's built. That the builder always gets past the check is only tested.
 - **A traveler is stuck exactly when no word on their list fits the letters placed.** So nobody is called stuck who could be satisfied just by filling in blanks.
-- A run sends home exactly those who read a word, and nobody stays home once their word is spoiled. So a cleared flight has every reading working at once.
-- Printed letters and hints match the working belt, and stay put. No mistake or hint makes a game impossible to finish.
+- A traveler's count is the number of words on their list that fit. Peek puts each listed word of the right length in just one group: it fits, it clashes only with the player's letters, or a printed letter rules it out. The right word is never ruled out.
+- Any flight that gets built has exactly one solution by the lists.
+- A run sends home exactly those who read a word. Typing and hints send nobody home, and bring back just those whose word they spoil.
+- A flight is cleared exactly when everyone is home, and nobody starts there. So it takes a run, and a run clears it if and only if every reading works at once.
+- Printed letters and hints match the working belt, and stay put until the flight is played again. A hint prints one suitcase and leaves the others alone. Typing and running print nothing.
+- The suitcase that's picked for a hint is blank or wrong, and one is found whenever there is one. No mistake or hint makes a game impossible to finish.
+- A game resumes from its save with the same letters, hints and people at home, given the same puzzle. No two flights have the same index to be saved under.
+
+This is checked each time that a puzzle is built.
+
+- **Every puzzle has a complete working belt behind it.** Its printed letters come from that belt, and each suitcase has a reader. It's proved that no puzzle can be made without passing the check. That the builder always passes it, and doesn't panic there, is only tested.
+
+The proofs stop at the edge of rules/, and say nothing of a call that panics or never ends. Beyond that, the compiler checks four claims in app.stet. Apart from resuming a save, only the page's functions for a run can send people home, only its function for Hint can print a letter, and only the one for Play it again can start a game afresh. A save is believed about who has been through a run, as long as they read a word.
 
 These are only tested.
 
-- All 2,190 flights can be built, and each has exactly one solution by the lists. The solver that says so is compared with a brute-force search, for pairs of travelers.
+- All 2,190 flights can be built, and each is still the puzzle that it was. A brute-force search, which shares only the lists with the solver, also finds just the one solution of each.
+- The solver doesn't turn down a puzzle that has one solution, given the patience. It's compared with that search for two to seven travelers.
 - The lists are read correctly, and hold words of three to seven letters. Nothing checks that a word belongs to its subject.
-- The page shows what the rules say: the letters, the routes, the counts, who's stuck, and who leaves during a run.
-- Typing, the cursor, Undo, which suitcase a hint picks, addresses, saving, several tabs and a phone's width.
+- The page shows what the rules say: the letters, the routes, the counts, Peek's groups, who's stuck, and who leaves during a run. Each control makes the right move, and whole flights are played at random in two tabs beside a plain model.
+- Which suitcase a key letters, the cursor, Undo, that a hint prefers the suitcase at the cursor, addresses and a phone's width.
+- A save reaches the browser's storage and comes back, and one that's already there still opens.
 
 The sound is tested only so far as a run finishes with it on.
 
@@ -45,12 +57,13 @@ The sound is tested only so far as a run finishes with it on.
 |-|-|
 | rules/ | The rules and their claims, with no vars or views. Start with travelers.stet, puzzle.stet and game.stet |
 | rules/builder.stet | Letters a whole belt a word at a time, and then picks letters to print that leave one solution |
+| rules/proofs/ | Why the solver overlooks no solution |
 | rules/words/ | The lists. Puzzles are built from each file's first paragraph, and the second is accepted too |
 | play.stet | The game on the screen, and what the player can do to it |
 | keys.stet, progress.stet, sound.stet | The keyboard, saving and the notes of a run |
 | views/ | The HTML and SVG, each file with its own styles |
 
-A flight's puzzle is built from its number each time that it's opened. So changing a list or the builder can change the puzzles under saved letters and shared links. Even a rarer word can, by giving a puzzle a second solution. So rules/fingerprints.txt pins all 2,190 flights, with a line for each night. If a change moves one, the test prints that night's new line. Take the change back, or put that line in the file if it's worth spoiling those saves and links.
+A flight's puzzle is built from its number each time that it's opened. So changing a list or the builder can change the puzzles under saved letters and shared links. Even a rarer word can, by giving a puzzle a second solution. So rules/fingerprints.txt pins all 2,190 flights, with a line for each night. If a change moves one, the test prints that night's new line. Take the change back, or put that line in the file if it's worth spoiling those saves and links. That test runs as native code, so after upgrading Stet, also try the page's JavaScript, with `stet test --js site/src/rules/flights.tests`.
 
 The page uses Stet's look, icons, dialog, tooltips, shortcuts and extra/undo. It leaves out these parts:
 
