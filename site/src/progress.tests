@@ -52,6 +52,16 @@ test "tabs on one flight share its letters, and don't disturb a tab on another" 
   expect shown_readings(first)[0] == "BREEZE"
 }
 
+test "a run that ends before a tab hears of another's save doesn't erase it" {
+  tab = open_muted("/")
+  tab.click("Run the belt")
+  theirs = `{"games":[[0,{"letters":".EBN.ZRMYEE.M","hints":[3],"gone_home":[0]}]]}`
+  tab.store(:local, "progress", theirs, is_heard: false)
+  wait(8s)
+  tab.reload()
+  expect shown_belt(tab) == ".EBN.ZRMYEE.M" and tab.count(css(".suitcase.printed")) == 7
+}
+
 test "the game can be played when its save is damaged, and storage is full" {
   tab = open_muted("/")
   tab.store(:local, "progress", "[oops")
