@@ -9,8 +9,8 @@ pub const opening_belt = "..B...RMYEE.."
 pub const solved_belt = "TEBNLZRMYEEHM"
 
 // The simulated browser has no sound, and a test that needs it moves to Chromium, which is slower.
-pub fn open_muted(address: Str) -> BrowserTab {
-  tab = open_tab(address)
+pub fn open_muted(address: Str, browser: Str = "tab") -> BrowserTab {
+  tab = open_tab(address, browser: browser)
   tab.store(:local, "sound", "false")
   tab
 }

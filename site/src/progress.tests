@@ -1,7 +1,13 @@
-import test_tabs { css, wait }
+import test_tabs { BrowserTab, css, wait }
 import ./helpers { open_muted, opening_belt, shown_belt, shown_readings, type_words, verdicts }
+import ./rules/flights { first_flight }
 
 with test_tabs
+
+// Everything that a player can do that's saved.
+type Move = letter | erase | peeked_word | clear | undo | redo | hint | end_run | play_again
+
+const their_game = SavedGame { letters: ".EBN.ZRMYEE.X", hints: [3], gone_home: [0] }
 
 test "letters, hints and those who went home outlast a reload" {
   tab = open_muted("/")
@@ -60,6 +66,70 @@ test "a run that ends before a tab hears of another's save doesn't erase it" {
   wait(8s)
   tab.reload()
   expect shown_belt(tab) == ".EBN.ZRMYEE.M" and tab.count(css(".suitcase.printed")) == 7
+}
+
+test "no move replaces a game that was saved unheard, and the tab shows that game" {
+  move = each(Move.all)
+  tab = open_muted("/")
+  prepare_for(move, tab)
+  save_unheard(tab, first_flight)
+  make(move, tab)
+  expect stored_progress(tab).games.get(first_flight.index()) == their_game
+  expect shown_belt(tab) == their_game.letters and verdicts(tab) == ["home", "stuck", "1 word fits"]
+  expect tab.is_visible("Ada is happy with BREEZE.")
+  expect tab.is_disabled("Undo") and tab.is_disabled("Redo")
+}
+
+test "no move is disturbed by another flight that was saved unheard" {
+  move = each(Move.all)
+  (tab, alone) = (open_muted("/"), open_muted("/", browser: "another"))
+  for either in [tab, alone] { prepare_for(move, either) }
+  save_unheard(tab, first_flight.next())
+  for either in [tab, alone] { make(move, either) }
+  expect tab.screen() == alone.screen()
+
+  var expected = stored_progress(alone)
+  expected.games[first_flight.next().index()] = their_game
+  expect stored_progress(tab) == expected
+}
+
+fn prepare_for(move: Move, tab: BrowserTab) {
+  type_words(tab, "breeze yemen hel")
+  match move {
+    :redo => tab.click("Undo")
+    :peeked_word => tab.click(css("summary"))
+    :end_run => tab.click("Run the belt")
+    :play_again => {
+      type_words(tab, "met ")
+      tab.click("Skip ahead")
+    }
+    else => {}
+  }
+}
+
+fn make(move: Move, tab: BrowserTab) {
+  match move {
+    :letter => tab.press("t")
+    :erase => tab.press("backspace")
+    :peeked_word => tab.click("HELMET")
+    :clear => tab.click("Clear the belt")
+    :undo => tab.click("Undo")
+    :redo => tab.click("Redo")
+    :hint => tab.click("Hint")
+    :end_run => tab.click("Skip ahead")
+    :play_again => tab.click("Play it again")
+  }
+}
+
+// Another tab saves a game, and the browser hasn't yet told this one.
+fn save_unheard(tab: BrowserTab, flight: Flight) {
+  var theirs = stored_progress(tab)
+  theirs.games[flight.index()] = their_game
+  tab.store(:local, "progress", json.encode(theirs), is_heard: false)
+}
+
+fn stored_progress(tab: BrowserTab) -> Progress {
+  json.decode<Progress>(tab.stored(:local, "progress") else panic("nothing was saved"))
 }
 
 test "the game can be played when its save is damaged, and storage is full" {
