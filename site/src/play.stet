@@ -47,8 +47,8 @@ pub fn open(chosen: Flight) {
 }
 
 pub fn start_over() {
-  begin(Game(@game.puzzle))
-  progress.save(@flight, @game)
+  fresh = Game(@game.puzzle)
+  if progress.save(@flight, fresh) { begin(fresh) }
 }
 
 pub fn follow_other_tab() {
@@ -108,27 +108,30 @@ pub fn hint() {
   if not @can_edit { return }
   route = @traveler.route()
   place = @game.place_to_hint(route[@cursor.position..] + route) else return
-  were_home = @game.gone_home()
-  @game.print_hint(place)
-  after_edit(were_home, :hinted(place))
+  var next = copy @game
+  next.print_hint(place)
+  advance(next, :hinted(place))
 }
 
 fn reletter(letters: Belt) {
   before = copy @game.letters
-  set_letters(letters)
-  if @game.letters != before { @history.record(before) }
+  if set_letters(letters) and @game.letters != before { @history.record(before) }
 }
 
-fn set_letters(letters: Belt) {
-  were_home = @game.gone_home()
-  @game.reletter(letters)
-  after_edit(were_home, :nothing)
+fn set_letters(letters: Belt) -> ignorable Bool {
+  var next = copy @game
+  next.reletter(letters)
+  advance(next, :nothing)
 }
 
-fn after_edit(were_home: [Int], other_news: News) {
-  returned = were_home.filter(who => not @game.is_home[who])
+// Saves a move, and then shows it. If another tab got there first, the move was made on a game that
+// has gone, so this shows that tab's game instead, and returns false.
+fn advance(take next: Game, other_news: News) -> ignorable Bool {
+  if not progress.save(@flight, next) { return false }
+  returned = @game.gone_home().filter(who => not next.is_home[who])
   @news = if returned.is_empty() { other_news } else { :came_back(returned) }
-  progress.save(@flight, @game)
+  @game = next
+  true
 }
 
 pub action run_belt() {
@@ -171,8 +174,7 @@ task ring_notes {
 
 fn finish_run() {
   @moved = none
-  @game.send_home()
-  if @game.is_home[@cursor.who] { @cursor.turn_to_unsatisfied(@game) }
-  @news = :ran
-  progress.save(@flight, @game)
+  var next = copy @game
+  next.send_home()
+  if advance(next, :ran) and @game.is_home[@cursor.who] { @cursor.turn_to_unsatisfied(@game) }
 }

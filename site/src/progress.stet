@@ -19,16 +19,23 @@ live stored = storage.slot("progress", Progress {}, on.outside_change: play.foll
 
 pub fn latest_flight() -> Flight? { @stored.value.latest }
 
-pub fn saved_game(flight: Flight) -> SavedGame {
-  @stored.value.games.get(flight.index()) else SavedGame {}
-}
+pub fn saved_game(flight: Flight) -> SavedGame { @stored.value.game_of(flight) }
 
 pub fn is_cleared(flight: Flight) -> Bool { @stored.value.cleared.has(flight.index()) }
 
-pub fn save(flight: Flight, game: Game) {
+// Returns false, and saves nothing, if another tab has saved this flight since this one last heard.
+// Whatever it hadn't heard of reaches `play.follow_other_tab` during the call.
+pub fn save(flight: Flight, game: Game) -> Bool {
+  last_heard = saved_game(flight)
   @stored.change(it => {
+    if it.game_of(flight) != last_heard { return false }
     it.latest = flight
     it.games[flight.index()] = SavedGame.of(game)
     if game.is_won() and not it.cleared.has(flight.index()) { it.cleared.push(flight.index()) }
+    true
   })
+}
+
+fn Progress.game_of(self, flight: Flight) -> SavedGame {
+  @games.get(flight.index()) else SavedGame {}
 }

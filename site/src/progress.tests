@@ -1,4 +1,4 @@
-import test_tabs { BrowserTab, css, wait }
+import test_tabs { BrowserTab, css, role, wait }
 import ./helpers { open_muted, opening_belt, shown_belt, shown_readings, type_words, verdicts }
 import ./rules/flights { first_flight }
 
@@ -140,6 +140,20 @@ test "the game can be played when its save is damaged, and storage is full" {
   type_words(tab, "breeze yemen helmet ")
   wait(8s)
   expect tab.is_visible("Everyone has gone home.")
+}
+
+test "a tab that can't save plays on, whatever another saves meanwhile" {
+  tab = open_muted("/")
+  type_words(tab, "breeze")
+  save_unheard(tab, first_flight.next())
+  tab.set_storage_full(true)
+  type_words(tab, " yemen")
+  tab.set_storage_full(false)
+  save_unheard(tab, first_flight)
+  type_words(tab, " helmet")
+  expect verdicts(tab) == ["ready", "ready", "ready"]
+  expect tab.has_text(role(:alert), "couldn't be saved")
+  expect stored_progress(tab).games.get(first_flight.index()) == their_game
 }
 
 // The other tests would miss a change to how a save is written, if it were read the same new way.
