@@ -24,3 +24,11 @@ test "the busiest flight fits the width of any screen" {
     expect not tab.overflows_horizontally(css("html"))
   }
 }
+
+test "in a narrow window, Tab doesn't leave Hint behind the keypad" {
+  tab = open_muted("/?night=1&flight=6")
+  tab.resize(900, 700)
+  for _ in 0..15 { tab.press("tab") }
+  expect tab.is_focused("Hint")
+  expect not tab.bounding_box("Hint").overlaps(tab.bounding_box(css(".keypad")))
+}
