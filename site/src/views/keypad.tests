@@ -1,4 +1,4 @@
-import test_tabs { css, role, wait }
+import test_tabs { css, open_blank_tab, role, wait }
 import ../helpers { open_muted, shown_belt, solved_belt }
 
 with test_tabs
@@ -31,4 +31,23 @@ test "in a narrow window, Tab doesn't leave Hint behind the keypad" {
   for _ in 0..15 { tab.press("tab") }
   expect tab.is_focused("Hint")
   expect not tab.bounding_box("Hint").overlaps(tab.bounding_box(css(".keypad")))
+}
+
+test "whatever Tab reaches can be seen, on any screen that has a keypad" {
+  set_time_limit(120s)
+  (width, height) = each((320, 520), (390, 800), (800, 400), (900, 700), (1280, 720))
+  tab = open_blank_tab()
+  tab.add_touch_screen()
+  tab.resize(width, height)
+  tab.visit("/?night=365&flight=6")
+
+  // The keypad is tallest when it shows this traveler, whose subject takes two lines on a phone.
+  for _ in 0..4 { tab.press("down") }
+  while not tab.is_focused("Sound is on") {
+    tab.press("tab")
+    if tab.is_focused(css("summary")) { tab.press("enter") }
+    focused = tab.bounding_box(css(":focus"))
+    expect 0.0 < focused.y + focused.height / 2.0 < F64(height)
+    expect not focused.overlaps(tab.bounding_box(css(".keypad")))
+  }
 }
