@@ -24,9 +24,13 @@
 
 @media (width < 60rem), (pointer: coarse) {
   .keypad { display: grid }
+
+  /* The browser then scrolls whatever gets the focus to above the keypad, and not behind it. */
+  :global(.desk *) { scroll-margin-bottom: 17rem }
 }
 
 /* On a phone that's held sideways, it would cover most of the page. */
 @media (height < 32rem) {
   .keypad { position: static }
+  :global(.desk *) { scroll-margin-bottom: 0 }
 }
