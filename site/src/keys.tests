@@ -1,5 +1,7 @@
 import test_tabs { css, open_tab }
-import ./helpers { opening_belt, shown_belt, shown_readings, solved_belt, type_words, verdicts }
+import ./helpers {
+  open_muted, opening_belt, shown_belt, shown_readings, solved_belt, type_words, verdicts,
+}
 
 with test_tabs
 
@@ -61,4 +63,13 @@ test "Enter opens the word list when that has the focus, but moves on from a let
   tab.click("Ada's letter 4, on suitcase 2: blank")
   tab.press("enter")
   expect tab.is_visible("YEMEN")
+}
+
+test "for someone who asks for less motion, Enter goes on from a cleared flight" {
+  tab = open_muted("/")
+  tab.set_reduced_motion(true)
+  type_words(tab, "breeze yemen helmet ")
+  expect tab.is_visible("Everyone has gone home.")
+  tab.press("enter")
+  expect tab.address() == "/?night=1&flight=2"
 }
