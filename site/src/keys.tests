@@ -73,3 +73,12 @@ test "for someone who asks for less motion, Enter goes on from a cleared flight"
   tab.press("enter")
   expect tab.address() == "/?night=1&flight=2"
 }
+
+test "no key but Enter takes the focus from Next flight" {
+  game_keys = commands.map(command => command.keys.replace("mod", "ctrl")) + ["a"]
+  tab = open_muted("/")
+  type_words(tab, "breeze yemen helmet ")
+  tab.click("Skip ahead")
+  tab.press(each(game_keys.filter(key => key != "enter")))
+  expect tab.is_focused("Next flight")
+}
