@@ -37,8 +37,9 @@ pub fn press(event: KeyEvent) {
     return
   }
 
-  // Otherwise Enter, after a word, would press whichever button was last clicked.
-  Window.focus("terminal")
+  // Otherwise Enter, after a word, would press whichever button was last clicked. On a cleared
+  // flight, the focus belongs to "Next flight".
+  if not play.game.is_won() { Window.focus("terminal") }
 }
 
 // Enter belongs to any control that Tab can reach, for as long as that has the focus.
