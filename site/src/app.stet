@@ -1,6 +1,7 @@
 import widgets/tooltips { Tooltips }
 import ./keys
 import ./play
+import ./progress
 import ./rules/flights { first_flight }
 import ./rules/game { Game }
 import ./rules/saved { SavedGame }
@@ -21,6 +22,13 @@ claim never uses Game.print_hint except [play.hint, SavedGame.resume]
 
 // A new game has no hints, so only "Play it again" may start one in place of the saved game.
 claim never uses Game.new except [play.start_over, SavedGame.resume]
+
+// Resuming is let off above, so it's kept to what the browser has stored, and not a made-up save.
+claim never uses SavedGame.resume except [progress.resume]
+
+// These two can't be undone, so no key, task or other view may do them.
+claim never uses play.hint except [Controls]
+claim never uses play.start_over except [Farewell]
 
 view Page() {
   <div id="terminal" class="dark" tabindex="-1" on.keydown={keys.press(event)}>

@@ -15,7 +15,7 @@ pub type News = nothing | ran | hinted(Place) | came_back(List<Int>)
 const milliseconds_a_step = 260.0
 
 pub var flight = flight_in_address() else progress.latest_flight() else first_flight
-pub var game = progress.saved_game(@flight).resume(@flight.puzzle())
+pub var game = progress.resume(@flight, @flight.puzzle())
 pub var cursor = Cursor {}
 pub var news = News.nothing
 pub var history = History<Belt>.new()
@@ -43,7 +43,7 @@ task show_flight_in_address {
 pub fn open(chosen: Flight) {
   if chosen == @flight { return }
   @flight = chosen
-  begin(progress.saved_game(chosen).resume(chosen.puzzle()))
+  begin(progress.resume(chosen, chosen.puzzle()))
 }
 
 pub fn start_over() {
@@ -52,7 +52,7 @@ pub fn start_over() {
 }
 
 pub fn follow_other_tab() {
-  theirs = progress.saved_game(@flight).resume(@game.puzzle)
+  theirs = progress.resume(@flight, @game.puzzle)
   if theirs != @game { begin(theirs) }
 }
 

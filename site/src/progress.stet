@@ -4,6 +4,7 @@ import storage
 import ./play
 import ./rules/flights { Flight }
 import ./rules/game { Game }
+import ./rules/puzzle { Puzzle }
 import ./rules/saved { SavedGame }
 
 // Flights are known here by their index. One stays cleared even if it's played again.
@@ -19,14 +20,16 @@ live stored = storage.slot("progress", Progress {}, on.outside_change: play.foll
 
 pub fn latest_flight() -> Flight? { @stored.value.latest }
 
-pub fn saved_game(flight: Flight) -> SavedGame { @stored.value.game_of(flight) }
+pub fn resume(flight: Flight, take puzzle: Puzzle) -> Game {
+  @stored.value.game_of(flight).resume(puzzle)
+}
 
 pub fn is_cleared(flight: Flight) -> Bool { @stored.value.cleared.has(flight.index()) }
 
 // Returns false, and saves nothing, if another tab has saved this flight since this one last heard.
 // Whatever it hadn't heard of reaches `play.follow_other_tab` during the call.
 pub fn save(flight: Flight, game: Game) -> Bool {
-  last_heard = saved_game(flight)
+  last_heard = @stored.value.game_of(flight)
   @stored.change(it => {
     if it.game_of(flight) != last_heard { return false }
     it.latest = flight
