@@ -21,6 +21,11 @@ pub type Puzzle {
 
 // Returns none unless the solution works, and the printed letters come from it.
 pub fn Puzzle.of(take travelers: List<Traveler>, solution: Belt, printed: Belt) -> Puzzle? {
+  spec all_are_read = every place in 0..place_count {
+    any traveler in (old travelers) { traveler.route().has(place) }
+  }
+
+  claim (result is not none) == (all_are_read and solves(solution, travelers, printed))
   claim if result is some(made) {
     made.travelers == travelers and made.solution == solution and made.printed == printed
   }
