@@ -1,5 +1,5 @@
 // Where the next letter goes. As in a crossword, the cursor moves along one traveler's word.
-import ./belt { Belt, Letter, Place }
+import ./belt { Belt, Letter, Place, place_count }
 import ./game { Game }
 import ./travelers { Traveler }
 
@@ -40,9 +40,20 @@ pub fn Cursor.pick(edit self, game: Game, place: Place) {
 // what's missing from it. So on a printed letter, the same letter moves past it, and any other goes
 // on the next suitcase that isn't printed.
 pub fn Cursor.type_letter(edit self, game: Game, letter: Letter) -> Belt {
+  spec here = (old self).place(game)
+  claim @who == old @who
+
+  // A word that suits the printed letters goes in a key to a suitcase, and changes no other.
+  claim if (game.printed[here] else letter) == letter {
+    @position == min(old @position + 1, @traveler(game).length - 1)
+      and every place in 0..place_count {
+        result[place] == if place == here { some(letter) } else { game.letters[place] }
+      }
+  }
+
   var letters = game.letters
   if game.printed[@place(game)] != some(letter) {
-    @position = @open_positions(game).first_where(open => open >= @position) else return letters
+    @position = @next_open_position(game) else return letters
     letters[@place(game)] = letter
   }
 
@@ -52,11 +63,25 @@ pub fn Cursor.type_letter(edit self, game: Game, letter: Letter) -> Belt {
 
 // Returns the belt without the player's letter at the cursor, or else without the one before it.
 pub fn Cursor.backspace(edit self, game: Game) -> Belt {
+  claim @who == old @who and @position <= old @position
+
+  // It erases nothing but the suitcase where the cursor ends up.
+  claim every place in 0..place_count {
+    result[place] == game.letters[place] or (place == @place(game) and result[place] is none)
+  }
+
   var letters = game.letters
   latest = if letters[@place(game)] is none { @position - 1 } else { @position }
   @position = @open_positions(game).last_where(open => open <= latest) else return letters
   letters[@place(game)] = none
   letters
+}
+
+fn Cursor.next_open_position(self, game: Game) -> Int? {
+  require 0 <= @position < @traveler(game).length
+  claim if game.printed[@place(game)] is none { result == some(@position) }
+
+  @open_positions(game).first_where(open => open >= @position)
 }
 
 // The positions in the word whose letters aren't printed.
