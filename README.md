@@ -63,7 +63,7 @@ The sound is tested only so far as a run finishes with it on.
 | keys.stet, progress.stet, sound.stet | The keyboard, saving and the notes of a run |
 | views/ | The HTML and SVG, each file with its own styles |
 
-A flight's puzzle is built from its number each time that it's opened. So changing a list or the builder can change the puzzles under saved letters and shared links. Even a rarer word can, by giving a puzzle a second solution. So rules/fingerprints.txt pins all 2,190 flights, with a line for each night. If a change moves one, the test prints that night's new line. Take the change back, or put that line in the file if it's worth spoiling those saves and links. That test runs as native code, so after upgrading Stet, also try the page's JavaScript, with `stet test --js site/src/rules/flights.tests`.
+A flight's puzzle is built from its number each time that it's opened. So changing a list or the builder can change the puzzles under saved letters and shared links. Even a rarer word can, by giving a puzzle a second solution. So rules/fingerprints.txt pins all 2,190 flights, with a line for each night. If a change moves one, the test prints that night's new line. Take the change back, or put that line in the file if it's worth spoiling those saves and links. `stet test --scripts` also runs that test as the page's JavaScript.
 
 The page uses Stet's look, icons, dialog, tooltips, shortcuts and extra/undo. It leaves out these parts:
 
