@@ -11,9 +11,19 @@ The page is written in Stet, whose pages are experimental. It has been tried onl
     stet test           # runs the tests
     stet release        # writes the site to site/dist
 
+## Open questions
+
+The spec doesn't settle these.
+
+- **Should typing just a word's missing letters always work?** Today MN on `YE·E·` gives `YEMN·`, and JAN on `·AP··` gives `JAPN·`. The cursor could skip every filled suitcase, but then whole words wouldn't go in. Allowing both means guessing, since EL on `E··` may be the rest of EEL or the start of ELK.
+- **Should the lists take plurals such as EARS and PEAS?** Today they leave a traveler stuck. Adding them changes some flights, along with their saves and links, and so can any new word. Freezing the puzzles would avoid that, but some would then have two solutions.
+- **Should Enter press a button that was just clicked?** Today it does, as on any page, so Enter after a click on Hint takes a second hint. It could go to the next word instead.
+- **Should those who are at home sit out a later run?** Today their suitcases still light up, their notes ring, and they're named again as having gone home.
+- **Is the browser's ordinary storage enough?** All flights are saved as one value. A killed browser can lose the last minute, two tabs that save in the same instant can lose a move, and one damaged game makes the whole save unreadable. A record for each flight would be safer, but today's saves would have to be moved.
+
 ## How to play
 
-- Pick a traveler or a suitcase, and type. You can type a whole word or only its missing letters. The arrows move about, and Enter goes to the next unfinished word. A phone gets a keypad.
+- Pick a traveler or a suitcase, and type. Type the whole word, straight over the letters that are already there. You may leave out a printed letter, unless the next one that you type is the same. The arrows move about, and Enter goes to the next unfinished word. A phone gets a keypad.
 - Yellow letters are printed, and can't be changed. **Hint** prints one more, and can't be undone.
 - Each traveler shows how many words still fit. **Peek** lists them, and a click writes one.
 - You can **run the belt** at any time. Whoever reads a word goes home, but comes back if you spoil it. A flight is cleared once everyone is home.

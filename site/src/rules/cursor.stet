@@ -36,9 +36,9 @@ pub fn Cursor.pick(edit self, game: Game, place: Place) {
   }
 }
 
-// Returns the belt with a letter typed at the cursor. Some people type a whole word and others only
-// what's missing from it. So on a printed letter, the same letter moves past it, and any other goes
-// on the next suitcase that isn't printed.
+// Returns the belt with a letter typed at the cursor. Some people type a whole word and others
+// leave out what's printed. So on a printed letter, the same letter moves past it, and any other
+// goes on the next suitcase that isn't printed.
 pub fn Cursor.type_letter(edit self, game: Game, letter: Letter) -> Belt {
   spec here = (old self).place(game)
   claim @who == old @who

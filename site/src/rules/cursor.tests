@@ -16,9 +16,14 @@ fn after_keys(who: Int, keys: Str) -> Text {
   spell(cursor.traveler(game).reading(game.letters))
 }
 
-test "a word can be typed whole, or by just its missing letters" {
+test "a word can be typed whole, or without its printed letters" {
   expect after_keys(0, each("coral", "coa")) == "CORAL"
   expect after_keys(2, each("croatia", "roaia")) == "CROATIA"
+}
+
+test "a key that matches the printed letter at the cursor only moves past it" {
+  expect after_keys(1, "kao") == "KAZOO"
+  expect after_keys(1, "kazo") == "KAZO."
 }
 
 test "typing past the end changes the last letter, unless that's printed" {
