@@ -27,6 +27,7 @@ The spec doesn't settle these.
 - Yellow letters are printed, and can't be changed. **Hint** prints one more, and can't be undone.
 - Each traveler shows how many words still fit. **Peek** lists them, and a click writes one.
 - You can **run the belt** at any time. Whoever reads a word goes home, but comes back if you spoil it. A flight is cleared once everyone is home.
+- Tabs on the same flight share one game. If a tab is behind when you make a move, it drops that move and catches up.
 
 A word counts if it's on its subject's built-in list. The lists were written by hand, so some real words are missing from them.
 
@@ -42,13 +43,14 @@ These are proved, for every belt and every traveler, whatever the lists hold.
 - A flight is cleared exactly when everyone is home, and nobody starts there. So it takes a run, and a run clears it if and only if every reading works at once.
 - Printed letters and hints match the working belt, and stay put until the flight is played again. A hint prints one suitcase and leaves the others alone. Typing and running print nothing.
 - The suitcase that's picked for a hint is blank or wrong, and one is found whenever there is one. No mistake or hint makes a game impossible to finish.
+- A key that suits the suitcase at the cursor letters that one alone, and moves one place along the word. Backspace erases nothing but the suitcase where the cursor ends up.
 - A game resumes from its save with the same letters, hints and people at home, given the same puzzle. No two flights have the same index to be saved under.
 
 This is checked each time that a puzzle is built.
 
-- **Every puzzle has a complete working belt behind it.** Its printed letters come from that belt, and each suitcase has a reader. It's proved that no puzzle can be made without passing the check. That the builder always passes it, and doesn't panic there, is only tested.
+- **Every puzzle has a complete working belt behind it.** Its printed letters come from that belt, and each suitcase has a reader. It's proved that no puzzle can be made without passing the check, and that the check refuses no such puzzle. That the builder always passes it, and doesn't panic there, is only tested.
 
-The proofs stop at the edge of rules/, and say nothing of a call that panics or never ends. Beyond that, the compiler checks four claims in app.stet. Apart from resuming a save, only the page's functions for a run can send people home, only its function for Hint can print a letter, and only the one for Play it again can start a game afresh. A save is believed about who has been through a run, as long as they read a word.
+The proofs stop at the edge of rules/, and say nothing of a call that panics or never ends. Beyond that, the compiler checks seven claims in app.stet. Apart from resuming what the browser has stored, only the page's functions for a run can send people home, only the row of controls with Hint can print a letter, and only the tag with Play it again can start a game afresh. A save is believed about who has been through a run, as long as they read a word.
 
 These are only tested.
 
@@ -56,8 +58,9 @@ These are only tested.
 - The solver doesn't turn down a puzzle that has one solution, given the patience. It's compared with that search for two to seven travelers.
 - The lists are read correctly, and hold words of three to seven letters. Nothing checks that a word belongs to its subject.
 - The page shows what the rules say: the letters, the routes, the counts, Peek's groups, who's stuck, and who leaves during a run. Each control makes the right move, and whole flights are played at random in two tabs beside a plain model.
-- Which suitcase a key letters, the cursor, Undo, that a hint prefers the suitcase at the cursor, addresses and a phone's width.
-- A save reaches the browser's storage and comes back, and one that's already there still opens.
+- Leaving out printed letters, which letter Backspace picks, the cursor's other moves, Undo, that a hint prefers the suitcase at the cursor, addresses and a phone's width.
+- The keypad hides nothing that Tab reaches, and a cleared flight keeps the focus on Next flight.
+- A save reaches the browser's storage and comes back, and one that's already there still opens. No move erases another tab's save, even before this tab has heard of it.
 
 The sound is tested only so far as a run finishes with it on.
 
