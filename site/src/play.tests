@@ -63,6 +63,48 @@ test "for someone who asks for less motion, a run is over at once" {
   expect tab.has_text(css(".announcement"), "Ada and Bo went home.")
 }
 
+test "CARP is an animal, and clears a flight that was built from WASP" {
+  (animal, belt) = each(("carp", "PPUAYONJCPATR"), ("wasp", "PPUAYONJWPATS"))
+  tab = open_muted("/?night=1&flight=2")
+  expect shown_belt(tab) == "PP.......PAT." and verdicts(tab)[2] == "2 words fit"
+  tab.click(css("summary"))
+  type_words(tab, "poppy japan ")
+  expect tab.texts(css(".fitting button")) == ["CARP", "WASP"]
+  type_words(tab, "{animal} tuna")
+  expect shown_belt(tab) == belt and tab.is_disabled("Hint")
+  tab.press("enter")
+  tab.click("Skip ahead")
+  expect tab.is_visible("Everyone has gone home.")
+  tab.reload()
+  expect tab.is_visible("Everyone has gone home.")
+  expect tab.texts(css(".flight.cleared b")) == ["00:20"]
+}
+
+test "a hint comes from the belt that the flight was built from, even over an added word" {
+  tab = open_muted("/?night=1&flight=2")
+  type_words(tab, each("", "  carp"))
+  tab.click("Suitcase 9")
+  tab.click("Hint")
+  expect tab.texts(css(".printed[aria-label='Suitcase 9']")) == ["W"]
+}
+
+test "plural parts of the body are counted and accepted" {
+  tab = open_muted("/?night=4&flight=4")
+  mei = tab.texts(css(".board .habit")).find_where(habit => habit.starts_with("Mei"))
+    else panic("Mei isn't here")
+  expect verdicts(tab)[mei] == "43 words fit"
+  tab.click(css(".board .who-{mei} .about"))
+  type_words(tab, "ears")
+  expect verdicts(tab)[mei] == "ready"
+}
+
+test "either of a flight's two solutions clears it" {
+  tab = open_muted("/?night=30&flight=3")
+  type_words(tab, "{each("pear", "peas")} lemon hail maple ")
+  tab.click("Skip ahead")
+  expect tab.is_visible("Everyone has gone home.")
+}
+
 // The degrees clockwise from the top at which a suitcase is drawn.
 fn angle_of_suitcase(tab: BrowserTab, number: Int) -> F64 {
   transform = tab.attribute("Suitcase {number}", "transform") else panic("it isn't placed")
