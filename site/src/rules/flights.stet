@@ -3,6 +3,7 @@ import json { Json }
 import random
 import ./builder { Recipe }
 import ./puzzle { Puzzle }
+import ./subjects { Subject }
 
 pub const night_count = 365
 pub const flights_a_night = 6
@@ -44,6 +45,9 @@ pub fn flights_of(night: Night) -> List<Flight> {
 // A flight is the same puzzle for everyone, so its address can be shared.
 pub fn Flight.puzzle(self) -> Puzzle {
   claim result.has_one_solution()
+
+  // Travelers may learn new words, and that mustn't put another puzzle under a save or a link.
+  claim never uses Subject.words
 
   var rng = random.stream(@night, @number)
   builder.build(recipe(@number), edit rng)
