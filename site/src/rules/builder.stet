@@ -106,7 +106,7 @@ fn choose_printed(draft: Draft, recipe: Recipe, edit rng: Rng) -> Belt? {
   for _ in 0..printings_per_belt {
     var printed = blank_belt
     for place in rng.sample(all_places, recipe.printed) { printed[place] = draft.belt[place] }
-    if draft.travelers.any(traveler => traveler.mood(printed) == :satisfied) { continue }
+    if draft.travelers.any(traveler => traveler.has_an_original(printed)) { continue }
     if solver.has_one_solution(draft.travelers, printed, recipe.patience) { return printed }
   }
 

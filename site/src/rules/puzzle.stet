@@ -19,7 +19,7 @@ pub type Puzzle {
     any traveler in @travelers { traveler.route().has(place) }
   }
 
-// Returns none unless the solution works, and the printed letters come from it.
+// Returns none unless the solution works by the original words, and has the printed letters.
 pub fn Puzzle.of(take travelers: List<Traveler>, solution: Belt, printed: Belt) -> Puzzle? {
   spec all_are_read = every place in 0..place_count {
     any traveler in (old travelers) { traveler.route().has(place) }
@@ -30,7 +30,7 @@ pub fn Puzzle.of(take travelers: List<Traveler>, solution: Belt, printed: Belt) 
     made.travelers == travelers and made.solution == solution and made.printed == printed
   }
 
-  if travelers.any(traveler => traveler.mood(solution) != :satisfied) { return none }
+  if travelers.any(traveler => not traveler.has_an_original(solution)) { return none }
   for place in 0..place_count {
     if solution[place] is none { return none }
     if printed[place] is not none and printed[place] != solution[place] { return none }
@@ -40,7 +40,7 @@ pub fn Puzzle.of(take travelers: List<Traveler>, solution: Belt, printed: Belt) 
   Puzzle { travelers, solution, printed }
 }
 
-// Whether the working belt is the one and only way to finish the printed letters.
+// Whether the working belt is the only way to finish the printed letters with original words.
 pub spec fn Puzzle.has_one_solution(self) -> Bool {
   every finished: Belt {
     solves(finished, @travelers, @printed) == (finished == @solution)

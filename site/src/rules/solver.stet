@@ -1,14 +1,15 @@
-// Solves a puzzle, to find out whether it's a fair one.
+// Solves a puzzle by the original words, to find out whether it's a fair one.
 import ./belt { Belt, is_part_of }
-import ./travelers { Traveler, reads_a_word }
+import ./travelers { Traveler, reads_an_original }
 
 part proofs/solver
 
 type Search { solutions: Int = 0, words_tried: Int = 0 }
 
-// Whether `finished` keeps the letters that are on the belt, and reads a word to everyone.
+// Whether `finished` keeps the letters that are on the belt, and reads everyone an original word.
 pub spec fn solves(finished: Belt, travelers: [Traveler], belt: Belt) -> Bool {
-  is_part_of(belt, finished) and every traveler in travelers { reads_a_word(traveler, finished) }
+  is_part_of(belt, finished)
+    and every traveler in travelers { reads_an_original(traveler, finished) }
 }
 
 // Whether none of the travelers could tell the two belts apart.
@@ -47,14 +48,14 @@ fn Search.explore(edit self, travelers: [Traveler], belt: Belt, patience: Int) {
     @has_counted(old @solutions + two.solutions(travelers, belt), patience)
   }
 
-  unsatisfied = travelers.filter(traveler => traveler.mood(belt) != :satisfied)
+  unsatisfied = travelers.filter(traveler => not traveler.has_an_original(belt))
   proof only_the_unsatisfied_matter(travelers, unsatisfied, belt)
-  next = unsatisfied.min_by(traveler => traveler.fitting_words(belt).size) else {
+  next = unsatisfied.min_by(traveler => traveler.fitting_originals(belt).size) else {
     @solutions += 1
     return
   }
 
-  words = next.fitting_words(belt)
+  words = next.fitting_originals(belt)
   proof a_solution_uses_a_fitting_word(travelers, belt, next, words)
   for at, word in words {
     invariant every two: Two {

@@ -71,7 +71,7 @@ test "it agrees with brute force for each size of flight, whichever letters are 
 pub fn every_solution(travelers: [Traveler], belt: Belt) -> List<Belt> {
   first = travelers.first() else return [belt]
   var found = List<Belt>()
-  for word in first.subject.words() {
+  for word in first.subject.original_words() {
     written = with_word(belt, first, word) else continue
     found.append(every_solution(travelers[1..], written))
   }

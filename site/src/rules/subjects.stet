@@ -1,7 +1,8 @@
 // The built-in subjects and their words.
 //
 // Each file in words/ has two paragraphs. Puzzles are built from the first, which has words that
-// most people know. The second has rarer ones, which a traveler accepts just the same.
+// most people know. The second has rarer ones, which a traveler accepts just the same. Together
+// they're the original words, which decide every flight's puzzle, so those files mustn't change.
 
 const animals: Str = embed "words/animals.txt"
 const birds: Str = embed "words/birds.txt"
@@ -40,19 +41,22 @@ pub table Subject | wish: Str              | label: Str    | file: Str {
   weather         | "a weather word"       | "weather"     | weather
 }
 
-const accepted: List<List<Text>> = Subject.all.map(subject => words_in(accepted_text(subject)))
+const original: List<List<Text>> = Subject.all.map(subject => words_in(original_text(subject)))
 
 const familiar: List<List<Text>> =
   Subject.all.map(subject => words_in(subject.file.cut_text("\n\n").0))
 
 // Every word that a traveler on this subject accepts, in capitals and in alphabetical order.
-pub fn Subject.words(self) -> [Text] { accepted[Int(self)] }
+pub fn Subject.words(self) -> [Text] { original[Int(self)] }
+
+// The words by which a puzzle is judged to be fair.
+pub fn Subject.original_words(self) -> [Text] { original[Int(self)] }
 
 // The words that a puzzle may be built from.
 pub fn Subject.familiar_words(self) -> [Text] { familiar[Int(self)] }
 
 // Someone who's waiting for an animal would be happy with an owl or a crab.
-fn accepted_text(subject: Subject) -> Text {
+fn original_text(subject: Subject) -> Text {
   if subject is :animal { "{animals} {birds} {sea_creatures}" } else { subject.file }
 }
 

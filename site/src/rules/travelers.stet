@@ -79,6 +79,32 @@ pub fn Traveler.mood(self, belt: Belt) -> Mood {
   :satisfied
 }
 
+// The builder and the solver go by these three, which know nothing of any word that's added.
+pub spec fn reads_an_original(traveler: Traveler, belt: Belt) -> Bool {
+  any word in traveler.subject.original_words() {
+    word.size == traveler.length
+      and every i in 0..traveler.length { belt[traveler.place(i)] == some(word[i]) }
+  }
+}
+
+pub fn Traveler.fitting_originals(self, belt: Belt) -> List<Text> {
+  claim every word: Text {
+    result.has(word) == (@subject.original_words().has(word) and @fits(word, belt))
+  }
+
+  @subject.original_words().filter(word => @fits(word, belt))
+}
+
+pub fn Traveler.has_an_original(self, belt: Belt) -> Bool {
+  claim result == reads_an_original(self, belt)
+
+  for position in 0..@length {
+    if belt[@place(position)] is none { return false }
+  }
+
+  @subject.original_words().any(word => @fits(word, belt))
+}
+
 // Returns the belt with a word written along the route, over any letters that were there.
 pub fn Traveler.write(self, word: Str, belt: Belt) -> Belt {
   require word.size == @length

@@ -41,7 +41,10 @@ spec fn reads_one_of(traveler: Traveler, words: [Text], belt: Belt) -> Bool {
 }
 
 proof fn only_the_unsatisfied_matter(travelers: [Traveler], unsatisfied: [Traveler], belt: Belt) {
-  require every traveler in travelers { unsatisfied.has(traveler) or reads_a_word(traveler, belt) }
+  require every traveler in travelers {
+    unsatisfied.has(traveler) or reads_an_original(traveler, belt)
+  }
+
   claim every two: Two {
     if solves(two.one, travelers, belt)
         and solves(two.other, travelers, belt)
@@ -58,7 +61,7 @@ proof fn a_solution_uses_a_fitting_word(
   words: [Text],
 ) {
   require travelers.has(next)
-  require every word in next.subject.words() {
+  require every word in next.subject.original_words() {
     if next.fits(word, belt) { words.has(word) }
   }
 
