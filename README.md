@@ -16,7 +16,6 @@ The page is written in Stet, whose pages are experimental. It has been tried onl
 The spec doesn't settle these.
 
 - **Should typing just a word's missing letters always work?** Today MN on `YE·E·` gives `YEMN·`, and JAN on `·AP··` gives `JAPN·`. The cursor could skip every filled suitcase, but then whole words wouldn't go in. Allowing both means guessing, since EL on `E··` may be the rest of EEL or the start of ELK.
-- **Should the lists take plurals such as EARS and PEAS?** Today they leave a traveler stuck. Adding them changes some flights, along with their saves and links, and so can any new word. Freezing the puzzles would avoid that, but some would then have two solutions.
 - **Should Enter press a button that was just clicked?** Today it does, as on any page, so Enter after a click on Hint takes a second hint. It could go to the next word instead.
 - **Should those who are at home sit out a later run?** Today their suitcases still light up, their notes ring, and they're named again as having gone home.
 - **Is the browser's ordinary storage enough?** All flights are saved as one value. A killed browser can lose the last minute, two tabs that save in the same instant can lose a move, and one damaged game makes the whole save unreadable. A record for each flight would be safer, but today's saves would have to be moved.
@@ -29,16 +28,16 @@ The spec doesn't settle these.
 - You can **run the belt** at any time. Whoever reads a word goes home, but comes back if you spoil it. A flight is cleared once everyone is home.
 - Tabs on the same flight share one game. If a tab is behind when you make a move, it drops that move and catches up.
 
-A word counts if it's on its subject's built-in list. The lists were written by hand, so some real words are missing from them.
+A word counts if it's on its subject's built-in list. The lists were written by hand, so some real words are missing from them. Words can be added, but the puzzles are frozen to the original lists. So a few flights have a second solution, and any solution clears a flight. Hints always come from the belt that the flight was built from, and Hint is off while every reading works.
 
 ## The rules that it keeps
 
 These are proved, for every belt and every traveler, whatever the lists hold.
 
 - **A traveler reads exactly the places reached by counting their interval round the loop,** from their mark, and never reads one twice. Counting the suitcases that pass on the running belt gives the same letters, and a run is long enough for everyone to finish.
-- **A traveler is stuck exactly when no word on their list fits the letters placed.** So nobody is called stuck who could be satisfied just by filling in blanks.
+- **A traveler is stuck exactly when no word on their list, original or added, fits the letters placed.** So nobody is called stuck who could be satisfied just by filling in blanks.
 - A traveler's count is the number of words on their list that fit. Peek puts each listed word of the right length in just one group: it fits, it clashes only with the player's letters, or a printed letter rules it out. The right word is never ruled out.
-- Any flight that gets built has exactly one solution by the lists.
+- Any flight that gets built has exactly one solution by the original words, and travelers accept all of those words.
 - A run sends home exactly those who read a word. Typing and hints send nobody home, and bring back just those whose word they spoil.
 - A flight is cleared exactly when everyone is home, and nobody starts there. So it takes a run, and a run clears it if and only if every reading works at once.
 - Printed letters and hints match the working belt, and stay put until the flight is played again. A hint prints one suitcase and leaves the others alone. Typing and running print nothing.
@@ -50,11 +49,11 @@ This is checked each time that a puzzle is built.
 
 - **Every puzzle has a complete working belt behind it.** Its printed letters come from that belt, and each suitcase has a reader. It's proved that no puzzle can be made without passing the check, and that the check refuses no such puzzle. That the builder always passes it, and doesn't panic there, is only tested.
 
-The proofs stop at the edge of rules/, and say nothing of a call that panics or never ends. Beyond that, the compiler checks seven claims in app.stet. Apart from resuming what the browser has stored, only the page's functions for a run can send people home, only the row of controls with Hint can print a letter, and only the tag with Play it again can start a game afresh. A save is believed about who has been through a run, as long as they read a word.
+The proofs stop at the edge of rules/, and say nothing of a call that panics or never ends. Beyond that, the compiler checks that building a flight never asks for the list that has the added words, and seven claims in app.stet. Apart from resuming what the browser has stored, only the page's functions for a run can send people home, only the row of controls with Hint can print a letter, and only the tag with Play it again can start a game afresh. A save is believed about who has been through a run, as long as they read a word.
 
 These are only tested.
 
-- All 2,190 flights can be built, and each is still the puzzle that it was. A brute-force search, which shares only the lists with the solver, also finds just the one solution of each.
+- All 2,190 flights can be built, and each is still the puzzle that it was. A brute-force search, which shares only the lists with the solver, also finds just the one solution of each by the original words.
 - The solver doesn't turn down a puzzle that has one solution, given the patience. It's compared with that search for two to seven travelers.
 - The lists are read correctly, and hold words of three to seven letters. Nothing checks that a word belongs to its subject.
 - The page shows what the rules say: the letters, the routes, the counts, Peek's groups, who's stuck, and who leaves during a run. Each control makes the right move, and whole flights are played at random in two tabs beside a plain model.
@@ -71,12 +70,14 @@ The sound is tested only so far as a run finishes with it on.
 | rules/ | The rules and their claims, with no vars or views. Start with travelers.stet, puzzle.stet and game.stet |
 | rules/builder.stet | Letters a whole belt a word at a time, and then picks letters to print that leave one solution |
 | rules/proofs/ | Why the solver overlooks no solution |
-| rules/words/ | The lists. Puzzles are built from each file's first paragraph, and the second is accepted too |
+| rules/words/ | The original lists, which are frozen. Puzzles are built from each file's first paragraph, and the second is accepted too |
 | play.stet | The game on the screen, and what the player can do to it |
 | keys.stet, progress.stet, sound.stet | The keyboard, saving and the notes of a run |
 | views/ | The HTML and SVG, each file with its own styles |
 
-A flight's puzzle is built from its number each time that it's opened. So changing a list or the builder can change the puzzles under saved letters and shared links. Even a rarer word can, by giving a puzzle a second solution. So rules/fingerprints.txt pins all 2,190 flights, with a line for each night. If a change moves one, the test prints that night's new line. Take the change back, or put that line in the file if it's worth spoiling those saves and links. `stet test --scripts` also runs that test as the page's JavaScript.
+**To add a word,** put it in its subject's row of the table `added_to`, in rules/subjects.stet, with a new row if there's none. It needs three to seven letters from A to Z, and a bird or a sea creature then counts as an animal too. That can't change a flight's travelers, printed letters or hints. Run `stet test`, where a test of a count or of Peek may need the new word.
+
+**Don't edit the files in rules/words/.** A flight's puzzle is built from its number each time that it's opened. So changing an original list or the builder can change the puzzles under saved letters and shared links. Even a rarer word can, by giving a puzzle a second solution. So rules/fingerprints.txt pins all 2,190 flights, with a line for each night. If a change moves one, the test prints that night's new line. Take the change back, or put that line in the file if it's worth spoiling those saves and links. `stet test --scripts` also runs that test as the page's JavaScript.
 
 The page uses Stet's look, icons, dialog, tooltips, shortcuts and extra/undo. It leaves out these parts:
 

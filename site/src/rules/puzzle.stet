@@ -1,7 +1,7 @@
 // A puzzle is a complete working belt, with most of its letters hidden.
 import ./belt { Belt, Place, place_count }
 import ./solver { solves }
-import ./travelers { Traveler, reads_a_word }
+import ./travelers { Traveler, reads_a_word, reads_an_original }
 
 // `printed` has the letters that the player starts with. Only `Puzzle.of` can make a Puzzle.
 pub type Puzzle {
@@ -11,6 +11,7 @@ pub type Puzzle {
 }
   claim every place in 0..place_count { @solution[place] is not none }
   claim every traveler in @travelers { reads_a_word(traveler, @solution) }
+  claim every traveler in @travelers { reads_an_original(traveler, @solution) }
   claim every place in 0..place_count {
     @printed[place] is none or @printed[place] == @solution[place]
   }

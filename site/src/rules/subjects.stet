@@ -41,23 +41,45 @@ pub table Subject | wish: Str              | label: Str    | file: Str {
   weather         | "a weather word"       | "weather"     | weather
 }
 
-const original: List<List<Text>> = Subject.all.map(subject => words_in(original_text(subject)))
+// New words go here. Travelers accept them like any others, and they can't change a puzzle.
+table added_to(subject: Subject) -> Str {
+  :animal    => "carp guppy minnow pike"
+  :body_part => "arms ears eyes hands hips knees legs lips lungs ribs toes"
+  :game      => "uno"
+  :produce   => "beans grapes peas"
+  else       => ""
+}
+
+type Vocabulary { original: List<Text>, accepted: List<Text> }
+  claim every word in @original { @accepted.has(word) }
+
+const vocabularies: List<Vocabulary> = Subject.all.map(vocabulary_of)
 
 const familiar: List<List<Text>> =
   Subject.all.map(subject => words_in(subject.file.cut_text("\n\n").0))
 
 // Every word that a traveler on this subject accepts, in capitals and in alphabetical order.
-pub fn Subject.words(self) -> [Text] { original[Int(self)] }
+pub fn Subject.words(self) -> [Text] {
+  claim every word in @original_words() { result.has(word) }
+
+  vocabularies[Int(self)].accepted
+}
 
 // The words by which a puzzle is judged to be fair.
-pub fn Subject.original_words(self) -> [Text] { original[Int(self)] }
+pub fn Subject.original_words(self) -> [Text] { vocabularies[Int(self)].original }
 
 // The words that a puzzle may be built from.
 pub fn Subject.familiar_words(self) -> [Text] { familiar[Int(self)] }
 
+fn vocabulary_of(subject: Subject) -> Vocabulary {
+  original = words_in(kinds_of(subject).map(kind => kind.file).join(" "))
+  added = words_in(kinds_of(subject).map(added_to).join(" ")).filter(word => not original.has(word))
+  Vocabulary { accepted: (original + added).sorted(), original }
+}
+
 // Someone who's waiting for an animal would be happy with an owl or a crab.
-fn original_text(subject: Subject) -> Text {
-  if subject is :animal { "{animals} {birds} {sea_creatures}" } else { subject.file }
+fn kinds_of(subject: Subject) -> List<Subject> {
+  if subject is :animal { [:animal, :bird, :sea_creature] } else { [subject] }
 }
 
 fn words_in(text: Str) -> List<Text> {

@@ -16,3 +16,16 @@ test "birds and sea creatures are animals, but not the other way round" {
   expect Subject.animal.words().has("OWL") and Subject.animal.words().has("CRAB")
   expect not Subject.bird.words().has("CAT")
 }
+
+test "these words are accepted, though no puzzle is built or judged by them" {
+  (subject, added) = each(
+    (Subject.animal, "CARP PIKE GUPPY MINNOW"),
+    (Subject.body_part, "ARMS EARS EYES HIPS LEGS LIPS RIBS TOES HANDS KNEES LUNGS"),
+    (Subject.produce, "PEAS BEANS GRAPES"),
+    (Subject.game, "UNO"),
+  )
+
+  for word in added.words() {
+    expect subject.words().has(word) and not subject.original_words().has(word)
+  }
+}

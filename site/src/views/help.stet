@@ -40,7 +40,7 @@ view FinerPoints() {
       "A suitcase has a sticker for each of its readers. Click it again to turn to the next."
     </Point>
     <Point icon={icons.book_open} lead="Each subject has a word list.">
-      "Peek at it whenever you like. By those lists, every flight has exactly one solution."
+      "Peek at it whenever you like. A few flights have more than one solution, and any will do."
     </Point>
   </ul>
 }
