@@ -1,4 +1,4 @@
-import test_tabs { css, open_tab, wait }
+import test_tabs { BrowserTab, css, open_tab, wait }
 import ../helpers { opening_belt, shown_belt, shown_readings, solved_belt, type_words }
 
 with test_tabs
@@ -58,4 +58,19 @@ test "a double click costs one hint" {
   tab = open_tab("/")
   tab.double_click("Hint")
   expect tab.count(css(".suitcase.printed")) == 7
+}
+
+test "Enter after a click on Hint goes to the next word, but takes a hint after Tab" {
+  tab = open_tab("/")
+  tab.click("Hint")
+  expect shown_belt(tab) == ".EB...RMYEE.."
+  tab.press("enter")
+  expect shown_belt(tab) == ".EB...RMYEE.." and tab.has_text(css(".board .selected"), "Bo")
+  tab_to(tab, "Hint")
+  tab.press("enter")
+  expect tab.count(css(".suitcase.printed")) == 8
+}
+
+fn tab_to(tab: BrowserTab, label: Str) {
+  while not tab.is_focused(label) { tab.press("tab") }
 }
