@@ -16,7 +16,6 @@ The page is written in Stet, whose pages are experimental. It has been tried onl
 The spec doesn't settle these.
 
 - **Should typing just a word's missing letters always work?** Today MN on `YE·E·` gives `YEMN·`, and JAN on `·AP··` gives `JAPN·`. The cursor could skip every filled suitcase, but then whole words wouldn't go in. Allowing both means guessing, since EL on `E··` may be the rest of EEL or the start of ELK.
-- **Should Enter press a button that was just clicked?** Today it does, as on any page, so Enter after a click on Hint takes a second hint. It could go to the next word instead.
 - **Should those who are at home sit out a later run?** Today their suitcases still light up, their notes ring, and they're named again as having gone home.
 - **Is the browser's ordinary storage enough?** All flights are saved as one value. A killed browser can lose the last minute, two tabs that save in the same instant can lose a move, and one damaged game makes the whole save unreadable. A record for each flight would be safer, but today's saves would have to be moved.
 
@@ -24,6 +23,7 @@ The spec doesn't settle these.
 
 - Pick a traveler or a suitcase, and type. Type the whole word, straight over the letters that are already there. You may leave out a printed letter, unless the next one that you type is the same. The arrows move about, and Enter goes to the next unfinished word. A phone gets a keypad.
 - Yellow letters are printed, and can't be changed. **Hint** prints one more, and can't be undone.
+- After a click or tap on Hint, Undo, Redo or Clear, Enter does what it does after typing. It presses a button that you've reached by Tab.
 - Each traveler shows how many words still fit. **Peek** lists them, and a click writes one.
 - You can **run the belt** at any time. Whoever reads a word goes home, but comes back if you spoil it. A flight is cleared once everyone is home.
 - Tabs on the same flight share one game. If a tab is behind when you make a move, it drops that move and catches up.
@@ -58,7 +58,7 @@ These are only tested.
 - The lists are read correctly, and hold words of three to seven letters. Nothing checks that a word belongs to its subject.
 - The page shows what the rules say: the letters, the routes, the counts, Peek's groups, who's stuck, and who leaves during a run. Each control makes the right move, and whole flights are played at random in two tabs beside a plain model.
 - Leaving out printed letters, which letter Backspace picks, the cursor's other moves, Undo, that a hint prefers the suitcase at the cursor, addresses and a phone's width.
-- The keypad hides nothing that Tab reaches, and a cleared flight keeps the focus on Next flight.
+- What Enter does after a click, a tap or Tab. The keypad hides nothing that Tab reaches, and a cleared flight keeps the focus on Next flight.
 - A save reaches the browser's storage and comes back, and one that's already there still opens. No move erases another tab's save, even before this tab has heard of it.
 
 The sound is tested only so far as a run finishes with it on.

@@ -37,8 +37,12 @@ pub fn press(event: KeyEvent) {
     return
   }
 
-  // Otherwise Enter, after a word, would press whichever button was last clicked. On a cleared
-  // flight, the focus belongs to "Next flight".
+  focus_the_game()
+}
+
+// This stops Enter from pressing whichever button was last clicked. On a cleared flight, the focus
+// belongs to "Next flight".
+pub fn focus_the_game() {
   if not play.game.is_won() { Window.focus("terminal") }
 }
 

@@ -1,4 +1,5 @@
 import icons { Icon }
+import ../keys
 import ../play
 import ../sound
 
@@ -25,7 +26,10 @@ pub view Controls() {
     <button
       data-tip="Print one right letter"
       disabled={not play.can_edit or play.game.is_ready()}
-      on.click={if is_first_click(event) { play.hint() }}
+      on.click={
+        if is_first_click(event) { play.hint() }
+        give_enter_back(event)
+      }
     >
       <Icon name={icons.lightbulb}/>"Hint"
     </button>
@@ -49,7 +53,10 @@ view Tool(label: Str, icon: icons.Drawing, is_useful: Bool, on.use) {
     aria-label={label}
     data-tip={label}
     disabled={not (play.can_edit and is_useful)}
-    on.click={on.use()}
+    on.click={
+      on.use()
+      give_enter_back(event)
+    }
   >
     <Icon name={icon}/>
   </button>
@@ -58,6 +65,11 @@ view Tool(label: Str, icon: icons.Drawing, is_useful: Bool, on.use) {
 // The second half of a double click mustn't take a second hint, or reverse the first half's run or
 // skip.
 fn is_first_click(event: PointerEvent) -> Bool { event.click_count <= 1 }
+
+// A button that a key pressed, which counts as no clicks, keeps the focus to be pressed again.
+fn give_enter_back(event: PointerEvent) {
+  if event.click_count > 0 { keys.focus_the_game() }
+}
 
 fn run_or_skip() {
   if play.is_running { play.skip_run() } else { play.run_belt() }
