@@ -128,8 +128,32 @@ fn save_unheard(tab: BrowserTab, flight: Flight) {
   tab.store(:local, "progress", json.encode(theirs), is_heard: false)
 }
 
-fn stored_progress(tab: BrowserTab) -> Progress {
-  json.decode<Progress>(tab.stored(:local, "progress") else panic("nothing was saved"))
+fn stored_progress(tab: BrowserTab) -> Progress { json.decode<Progress>(stored_text(tab)) }
+
+fn stored_text(tab: BrowserTab) -> Text {
+  tab.stored(:local, "progress") else panic("nothing was saved")
+}
+
+test "one flight's damaged letters cost no other flight its game or its mark" {
+  tab = open_muted("/")
+  type_words(tab, "breeze yemen helmet ")
+  tab.click("Skip ahead")
+  tab.click("00:20 from Oslo")
+  type_words(tab, "poppy")
+  letters = json.quote(shown_belt(tab))
+  tab.click("01:35 from Nairobi")
+  type_words(tab, "dahlia")
+  tab.store(:local, "progress", stored_text(tab).replace(letters, "7"), is_heard: false)
+
+  tab.visit("/?night=1&flight=2")
+  expect shown_belt(tab) == "PP.......PAT."
+  tab.press("x")
+  tab.reload()
+  expect shown_readings(tab)[0] == "PXPP."
+  tab.click("23:05 from Lisbon, cleared")
+  expect verdicts(tab) == ["home", "home", "home"]
+  tab.click("01:35 from Nairobi")
+  expect shown_readings(tab)[0] == "DAHLIA"
 }
 
 test "the game can be played when its save is damaged, and storage is full" {
