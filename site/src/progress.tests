@@ -9,6 +9,24 @@ type Move = letter | erase | peeked_word | clear | undo | redo | hint | end_run 
 
 const their_game = SavedGame { letters: ".EBN.ZRMYEE.X", hints: [3], gone_home: [0] }
 
+const three_saves: Str = """
+  \{"latest":\{"night":323,"number":4},"cleared":[0,1935,2],"games":[
+    [0,\{"letters":".EBN.ZRMYEE.X","hints":[3],"gone_home":[0]}],
+    [1935,\{"letters":"QQQQQQQQQQQQQ","hints":[4],"gone_home":[1]}],
+    [2,\{"letters":"LDPA.HCL.I.A.","hints":[],"gone_home":[]}]]}
+  """
+
+// The parts of `three_saves` that are about night 323's fourth flight.
+const damageable: List<Text> = [
+  `"QQQQQQQQQQQQQ"`,
+  `[4]`,
+  `[1]`,
+  `{"letters":"QQQQQQQQQQQQQ","hints":[4],"gone_home":[1]}`,
+  `[1935,{"letters":"QQQQQQQQQQQQQ","hints":[4],"gone_home":[1]}]`,
+  `1935`,
+  `{"night":323,"number":4}`,
+]
+
 test "letters, hints and those who went home outlast a reload" {
   tab = open_muted("/")
   tab.click("Hint")
@@ -154,6 +172,54 @@ test "one flight's damaged letters cost no other flight its game or its mark" {
   expect verdicts(tab) == ["home", "home", "home"]
   tab.click("01:35 from Nairobi")
   expect shown_readings(tab)[0] == "DAHLIA"
+}
+
+test "whatever stands in any part of one flight's save, the others' outlast the next move" (
+  junk: json.Sample,
+) {
+  set_time_limit(120s)
+  tab = open_muted("/")
+  for part in damageable { expect_others_outlast(tab, part, junk.tree().json()) }
+}
+
+test "they also outlast a value that's out of range, or that a strict JSON parser refuses" {
+  junk = each("[13]", "1e999", `{"a":1,"a":2}`, `"\ud800"`, "[".repeat(500) + "]".repeat(500))
+  tab = open_muted("/")
+  for part in damageable { expect_others_outlast(tab, part, junk) }
+}
+
+test "they also outlast a game whose index has been changed to one of theirs" {
+  expect_others_outlast(open_muted("/"), "1935", each("0", "2"))
+}
+
+fn expect_others_outlast(tab: BrowserTab, part: Str, junk: Str) {
+  expect three_saves.contains(part)
+  tab.store(:local, "progress", three_saves.replace(part, junk))
+  tab.visit("/?night=1&flight=4")
+  tab.press("x")
+  (before, after) = (json.decode<Progress>(three_saves), stored_progress(tab))
+  for index in [0, 2] {
+    expect after.games.get(index) == before.games.get(index) and after.cleared.has(index)
+  }
+}
+
+test "a damaged game starts afresh, but stays the latest and keeps its mark" {
+  tab = open_muted("/")
+  tab.store(:local, "progress", three_saves.replace("[4]", "[13]"))
+  tab.visit("/")
+  expect tab.address() == "/?night=323&flight=4" and shown_belt(tab) == ".P.....A....U"
+  expect tab.texts(css(".flight.cleared b")) == ["02:50"]
+}
+
+test "a wholly unreadable save is set aside at the next move" {
+  unreadable = each("[oops", "7", `{"games":7,"cleared":7}`, three_saves[..150])
+  tab = open_muted("/")
+  tab.store(:local, "progress", unreadable)
+  tab.reload()
+  expect shown_belt(tab) == opening_belt
+  tab.press("x")
+  expect tab.stored(:local, "progress.unread") == unreadable
+  expect stored_progress(tab).games.keys() == [0]
 }
 
 test "the game can be played when its save is damaged, and storage is full" {
