@@ -1,20 +1,11 @@
 // What the browser remembers between visits.
-import json { Json }
 import storage
 import ./play
 import ./rules/flights { Flight }
 import ./rules/game { Game }
+import ./rules/progress { Progress }
 import ./rules/puzzle { Puzzle }
 import ./rules/saved { SavedGame }
-
-// Flights are known here by their index. One stays cleared even if it's played again.
-data Progress {
-  latest: Flight? = none,
-  games: Map<Int, SavedGame> = Map(),
-  cleared: List<Int> = [],
-}
-
-Progress is Json
 
 live stored = storage.slot("progress", Progress {}, on.outside_change: play.follow_other_tab())
 
@@ -37,8 +28,4 @@ pub fn save(flight: Flight, game: Game) -> Bool {
     if game.is_won() and not it.cleared.has(flight.index()) { it.cleared.push(flight.index()) }
     true
   })
-}
-
-fn Progress.game_of(self, flight: Flight) -> SavedGame {
-  @games.get(flight.index()) else SavedGame {}
 }

@@ -1,3 +1,4 @@
+import json
 import test_tabs { BrowserTab, css, role, wait }
 import ./helpers { open_muted, opening_belt, shown_belt, shown_readings, type_words, verdicts }
 import ./rules/flights { first_flight }
