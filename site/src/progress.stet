@@ -3,11 +3,16 @@ import storage
 import ./play
 import ./rules/flights { Flight }
 import ./rules/game { Game }
-import ./rules/progress { Progress }
+import ./rules/progress { Progress, parse_progress }
 import ./rules/puzzle { Puzzle }
 import ./rules/saved { SavedGame }
 
-live stored = storage.slot("progress", Progress {}, on.outside_change: play.follow_other_tab())
+live stored = storage.slot(
+  "progress",
+  Progress {},
+  from_text: parse_progress,
+  on.outside_change: play.follow_other_tab(),
+)
 
 pub fn latest_flight() -> Flight? { @stored.value.latest }
 

@@ -175,16 +175,17 @@ test "one flight's damaged letters cost no other flight its game or its mark" {
   expect shown_readings(tab)[0] == "DAHLIA"
 }
 
-test "whatever stands in any part of one flight's save, the others' outlast the next move" (
-  junk: json.Sample,
-) {
-  set_time_limit(120s)
-  tab = open_muted("/")
-  for part in damageable { expect_others_outlast(tab, part, junk.tree().json()) }
+test "whatever stands in any part of one flight's save, the others' are read" (junk: json.Sample) {
+  for part in damageable {
+    damaged = three_saves.replace(part, junk.tree().json())
+    expect_others_in(parse_progress(damaged) else panic("nothing was read"))
+  }
 }
 
-test "they also outlast a value that's out of range, or that a strict JSON parser refuses" {
-  junk = each("[13]", "1e999", `{"a":1,"a":2}`, `"\ud800"`, "[".repeat(500) + "]".repeat(500))
+test "they outlast the next move, even beside a value that a strict JSON parser refuses" {
+  set_time_limit(120s)
+  junk =
+    each("null", "[13]", "1e999", `{"a":1,"a":2}`, `"\ud800"`, "[".repeat(500) + "]".repeat(500))
   tab = open_muted("/")
   for part in damageable { expect_others_outlast(tab, part, junk) }
 }
@@ -198,7 +199,11 @@ fn expect_others_outlast(tab: BrowserTab, part: Str, junk: Str) {
   tab.store(:local, "progress", three_saves.replace(part, junk))
   tab.visit("/?night=1&flight=4")
   tab.press("x")
-  (before, after) = (json.decode<Progress>(three_saves), stored_progress(tab))
+  expect_others_in(stored_progress(tab))
+}
+
+fn expect_others_in(after: Progress) {
+  before = json.decode<Progress>(three_saves)
   for index in [0, 2] {
     expect after.games.get(index) == before.games.get(index) and after.cleared.has(index)
   }
@@ -210,6 +215,8 @@ test "a damaged game starts afresh, but stays the latest and keeps its mark" {
   tab.visit("/")
   expect tab.address() == "/?night=323&flight=4" and shown_belt(tab) == ".P.....A....U"
   expect tab.texts(css(".flight.cleared b")) == ["02:50"]
+  tab.press("x")
+  expect tab.stored(:local, "progress.replaced") == three_saves.replace("[4]", "[13]")
 }
 
 test "a wholly unreadable save is set aside at the next move" {

@@ -56,6 +56,13 @@ pub fn Flight.puzzle(self) -> Puzzle {
 // How many flights land before this one, counting from the first night.
 pub fn Flight.index(self) -> Size { (@night - 1) * flights_a_night + @number - 1 }
 
+pub fn flight_at(index: Int) -> Flight? {
+  claim every flight: Flight { (result == some(flight)) == (flight.index() == index) }
+
+  night = try Night.of(index.floor_div(flights_a_night) + 1)
+  Flight { night, number: index.floor_mod(flights_a_night) + 1 }
+}
+
 pub fn Flight.time(self) -> Text { landing_time(@number) }
 
 pub fn Flight.origin(self) -> Text { cities[@index() % cities.size] }

@@ -1,6 +1,7 @@
 // Every flight's saved game, as one value.
-import json { Json }
-import ./flights { Flight }
+import json { Json, RawJson }
+import ./belt { all_places, parse_belt }
+import ./flights { Flight, flight_at }
 import ./saved { SavedGame }
 
 // Flights are known here by their index. One stays cleared even if it's played again.
@@ -14,4 +15,38 @@ pub Progress is Json
 
 pub fn Progress.game_of(self, flight: Flight) -> SavedGame {
   @games.get(flight.index()) else SavedGame {}
+}
+
+// A save whose parts haven't been read yet, so that one can be damaged without the others.
+data Parts is Json { latest: RawJson? = none, games: RawJson? = none, cleared: RawJson? = none }
+
+// Reads a save, leaving out each game or mark that's damaged. Returns none if that's all of it.
+pub fn parse_progress(text: Str) -> Progress? {
+  if json.try_decode<Progress>(text) is some(whole) { return whole }
+  parts = try json.try_decode<Parts>(text)
+  var salvaged = Progress {
+    latest: readable<Flight>(parts.latest),
+    cleared: readable_items<Int>(parts.cleared),
+  }
+
+  for (index, game) in readable_items<(Int, SavedGame)>(parts.games) {
+    // A damaged index may name another flight, whose own game is the one with its printed letters.
+    if salvaged.games.has(index) and not is_game_of(index, game) { continue }
+    salvaged.games[index] = game
+  }
+
+  if salvaged == Progress {} { none } else { salvaged }
+}
+
+fn is_game_of(index: Int, game: SavedGame) -> Bool {
+  flight = flight_at(index) else return false
+  (printed, letters) = (flight.puzzle().printed, parse_belt(game.letters))
+  all_places.all(place => printed[place] is none or printed[place] == letters[place])
+}
+
+fn readable<T: Json + Owned>(part: RawJson?) -> T? { json.try_decode<T>((try part).text()) }
+
+fn readable_items<T: Json + Owned>(part: RawJson?) -> List<T> {
+  items = readable<List<RawJson>>(part) else return []
+  items.filter_map(item => readable<T>(item))
 }
