@@ -254,6 +254,19 @@ test "a tab that can't save plays on, whatever another saves meanwhile" {
   expect stored_progress(tab).games.get(first_flight.index()) == their_game
 }
 
+test "a tab that couldn't save does so at its next move, and keeps another tab's flight" {
+  first = open_muted("/")
+  first.set_storage_full(true)
+  type_words(first, "breeze")
+  first.set_storage_full(false)
+  type_words(open_muted("/?night=1&flight=2"), "poppy")
+  type_words(first, " yemen")
+  first.reload()
+  expect shown_belt(first) == ".EBN.ZRMYEE.M"
+  first.click("00:20 from Oslo")
+  expect shown_readings(first)[0] == "POPPY"
+}
+
 // The other tests would miss a change to how a save is written, if it were read the same new way.
 test "a save that's already in someone's browser opens on its own flights" {
   tab = open_muted("/")
