@@ -1,4 +1,5 @@
 import json
+import random
 import test_tabs { BrowserTab, css, role, wait }
 import ./helpers { open_muted, opening_belt, shown_belt, shown_readings, type_words, verdicts }
 import ./rules/flights { first_flight }
@@ -265,6 +266,86 @@ test "a tab that couldn't save does so at its next move, and keeps another tab's
   expect shown_belt(first) == ".EBN.ZRMYEE.M"
   first.click("00:20 from Oslo")
   expect shown_readings(first)[0] == "POPPY"
+}
+
+test "once there's room, any move saves just what it would have if storage had never been full" {
+  move = each(Move.all)
+  (tab, roomy) = (open_muted("/"), open_muted("/", browser: "another"))
+  for either in [tab, roomy] {
+    either.press("backspace")
+    either.set_storage_full(either == tab)
+    prepare_for(move, either)
+    either.set_storage_full(false)
+    save_unheard(either, first_flight.next())
+    make(move, either)
+  }
+
+  expect stored_progress(tab) == stored_progress(roomy) and tab.screen() == roomy.screen()
+}
+
+test "no move replaces a game that was saved while this tab couldn't, and the tab shows that game" {
+  move = each(Move.all)
+  tab = open_muted("/")
+  tab.set_storage_full(true)
+  prepare_for(move, tab)
+  tab.set_storage_full(false)
+  tab.store(:local, "progress", three_saves, is_heard: false)
+  make(move, tab)
+  expect_others_in(stored_progress(tab))
+  expect shown_belt(tab) == their_game.letters and tab.is_disabled("Undo")
+}
+
+test "a flight that was cleared while storage was full is saved by a move on the next one" {
+  tab = open_muted("/")
+  tab.set_storage_full(true)
+  type_words(tab, "breeze yemen helmet ")
+  tab.click("Skip ahead")
+  tab.click("Next flight")
+  tab.set_storage_full(false)
+  tab.store(:local, "progress", `{"cleared":[5]}`, is_heard: each(true, false))
+  tab.press("x")
+  tab.visit("/")
+  expect tab.address() == "/?night=1&flight=2"
+  expect tab.texts(css(".flight.cleared b")) == ["23:05", "05:25"]
+  tab.click("23:05 from Lisbon, cleared")
+  expect verdicts(tab) == ["home", "home", "home"]
+}
+
+test "two tabs on three flights agree with a plain model, whenever storage is full" {
+  set_time_limit(120s)
+  var rng = random.new(each(1..=4))
+  tabs = [open_muted("/"), open_muted("/")]
+
+  // Each flight's game is just the letter on suitcase 5, and no letter is typed twice.
+  var saved = List.filled(3, u8('.')), shown = List.filled(2, List.filled(3, u8('.')))
+  for letter in "ABCDEFGHIJKLMNOPQRSTUVWXYZ".bytes {
+    (who, flight, is_full) = (rng.below(2), rng.below(3), rng.below(2) == 0)
+    tab = tabs[who]
+    if rng.below(8) == 0 {
+      tab.reload()
+      shown[who] = saved
+    }
+
+    tab.click(css(".flight:nth-child({flight + 1})"))
+    expect shown_belt(tab)[4] == shown[who][flight]
+    tab.click("Suitcase 5")
+    tab.set_storage_full(is_full)
+    tab.press("{Char(letter)}".lower_ascii())
+    tab.set_storage_full(false)
+    shown[who][flight] = letter
+    for index in 0..3 {
+      if is_full or shown[who][index] == saved[index] { continue }
+      saved[index] = shown[who][index]
+      shown[1 - who][index] = saved[index]
+    }
+
+    expect shown_belt(tab)[4] == letter
+    expect tab.count(role(:alert), showing: "couldn't be saved") == Int(is_full)
+    games = json.decode<Progress>(tab.stored(:local, "progress") else "\{}").games
+    for index in 0..3 {
+      expect (games.get(index)?.letters[4] else '.') == saved[index]
+    }
+  }
 }
 
 // The other tests would miss a change to how a save is written, if it were read the same new way.
