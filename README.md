@@ -27,6 +27,7 @@ The spec doesn't settle these.
 - Each traveler shows how many words still fit. **Peek** lists them, and a click writes one.
 - You can **run the belt** at any time. Whoever reads a word goes home, but comes back if you spoil it. A flight is cleared once everyone is home.
 - Tabs on the same flight share one game. If a tab is behind when you make a move, it drops that move and catches up.
+- If storage is full, the page says so and you can play on. Once there's room, your next move saves every game that the tab couldn't, and keeps what other tabs have saved. If one of them has saved the same flight meanwhile, its game wins and this tab catches up.
 - If one flight's saved game is damaged, only that flight starts afresh. The other games stay, and so do the marks for cleared flights, and the next move keeps the old text as `progress.replaced`. If nothing in the save can be read, as when it isn't JSON, every flight starts afresh, and the old text is kept as `progress.unread`.
 
 A word counts if it's on its subject's built-in list. The lists were written by hand, so some real words are missing from them. Words can be added, but the puzzles are frozen to the original lists. So a few flights have a second solution, and any solution clears a flight. Hints always come from the belt that the flight was built from, and Hint is off while every reading works.
@@ -60,7 +61,7 @@ These are only tested.
 - The page shows what the rules say: the letters, the routes, the counts, Peek's groups, who's stuck, and who leaves during a run. Each control makes the right move, and whole flights are played at random in two tabs beside a plain model.
 - Leaving out printed letters, which letter Backspace picks, the cursor's other moves, Undo, that a hint prefers the suitcase at the cursor, addresses and a phone's width.
 - What Enter does after a click, a tap or Tab. The keypad hides nothing that Tab reaches, and a cleared flight keeps the focus on Next flight.
-- A save reaches the browser's storage and comes back, and one that's already there still opens. No move erases another tab's save, even before this tab has heard of it.
+- A save reaches the browser's storage and comes back, and one that's already there still opens. No move erases another tab's save, even before this tab has heard of it. A tab saves again after storage was full, which is tried at random in two tabs beside a plain model.
 - Whatever JSON takes the place of any part of one flight's save, the other flights keep their games and marks.
 
 The sound is tested only so far as a run finishes with it on.

@@ -3,34 +3,63 @@ import storage
 import ./play
 import ./rules/flights { Flight }
 import ./rules/game { Game }
-import ./rules/progress { Progress, parse_progress }
+import ./rules/progress { Progress, Unsaved, parse_progress }
 import ./rules/puzzle { Puzzle }
 import ./rules/saved { SavedGame }
 
+const storage_key: Str = "progress"
+
 live stored = storage.slot(
-  "progress",
+  storage_key,
   Progress {},
   from_text: parse_progress,
   on.outside_change: play.follow_other_tab(),
 )
 
-pub fn latest_flight() -> Flight? { @stored.value.latest }
+// After a failed save, the slot ignores other tabs, and `change` won't write over what they save.
+// So until a save works, this file listens for them itself.
+var unsaved: Unsaved? = none
+live other_tabs = storage.watch(storage_key, on.outside_change: catch_up())
 
-pub fn resume(flight: Flight, take puzzle: Puzzle) -> Game {
-  @stored.value.game_of(flight).resume(puzzle)
-}
+live known = @unsaved?.progress else @stored.value
 
-pub fn is_cleared(flight: Flight) -> Bool { @stored.value.cleared.has(flight.index()) }
+pub fn latest_flight() -> Flight? { @known.latest }
 
-// Returns false, and saves nothing, if another tab has saved this flight since this one last heard.
+pub fn resume(flight: Flight, take puzzle: Puzzle) -> Game { @known.game_of(flight).resume(puzzle) }
+
+pub fn is_cleared(flight: Flight) -> Bool { @known.cleared.has(flight.index()) }
+
+// Returns false, and drops `game`, if another tab has saved this flight since this one last heard.
 // Whatever it hadn't heard of reaches `play.follow_other_tab` during the call.
 pub fn save(flight: Flight, game: Game) -> Bool {
-  last_heard = @stored.value.game_of(flight)
-  @stored.change(it => {
+  last_heard = @known.game_of(flight)
+  catch_up()
+  if @unsaved is some(unsaved) { @stored.set(unsaved.progress) }
+  was_up_to_date = @stored.change(it => {
     if it.game_of(flight) != last_heard { return false }
     it.latest = flight
     it.games[flight.index()] = SavedGame.of(game)
     if game.is_won() and not it.cleared.has(flight.index()) { it.cleared.push(flight.index()) }
     true
   })
+
+  @unsaved = if @stored.has_failed {
+    Unsaved { progress: @stored.value, last_seen: in_storage() }
+  } else {
+    none
+  }
+
+  was_up_to_date
+}
+
+fn catch_up() {
+  if edit @unsaved is some(unsaved) {
+    unsaved.catch_up(in_storage())
+    play.follow_other_tab()
+  }
+}
+
+fn in_storage() -> Progress {
+  text = Storage.get(:local, storage_key) else return Progress {}
+  parse_progress(text) else Progress {}
 }

@@ -241,17 +241,18 @@ test "the game can be played when its save is damaged, and storage is full" {
   expect tab.is_visible("Everyone has gone home.")
 }
 
-test "a tab that can't save plays on, whatever another saves meanwhile" {
+test "a tab that can't save plays on, until another saves the same flight" {
   tab = open_muted("/")
   type_words(tab, "breeze")
   save_unheard(tab, first_flight.next())
   tab.set_storage_full(true)
   type_words(tab, " yemen")
+  expect verdicts(tab) == ["ready", "ready", "1 word fits"]
+  expect tab.has_text(role(:alert), "couldn't be saved")
   tab.set_storage_full(false)
   save_unheard(tab, first_flight)
-  type_words(tab, " helmet")
-  expect verdicts(tab) == ["ready", "ready", "ready"]
-  expect tab.has_text(role(:alert), "couldn't be saved")
+  type_words(tab, " h")
+  expect shown_belt(tab) == their_game.letters
   expect stored_progress(tab).games.get(first_flight.index()) == their_game
 }
 

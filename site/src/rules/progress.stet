@@ -50,3 +50,32 @@ fn readable_items<T: Json + Owned>(part: RawJson?) -> List<T> {
   items = readable<List<RawJson>>(part) else return []
   items.filter_map(item => readable<T>(item))
 }
+
+// A tab's progress that couldn't be saved, and what it last saw in storage.
+pub data Unsaved { progress: Progress, last_seen: Progress }
+
+// Takes in what other tabs have saved since then.
+pub fn Unsaved.catch_up(edit self, stored: Progress) {
+  // A game that another tab has saved wins, and every other game stays as this tab has it.
+  claim every index: Int {
+    @progress.games.get(index)
+      == if stored.games.has(index) and stored.games.get(index) != old @last_seen.games.get(index) {
+        stored.games.get(index)
+      } else {
+        old @progress.games.get(index)
+      }
+  }
+
+  claim every index: Int {
+    @progress.cleared.has(index) == (old @progress.cleared.has(index) or stored.cleared.has(index))
+  }
+
+  claim @last_seen == stored
+
+  for index, game in stored.games {
+    if @last_seen.games.get(index) != game { @progress.games[index] = game }
+  }
+
+  @progress.cleared += stored.cleared.filter(index => not @progress.cleared.has(index))
+  @last_seen = stored
+}
