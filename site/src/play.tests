@@ -39,6 +39,19 @@ test "a traveler who went home comes back if their word is spoiled" {
   )
 }
 
+test "someone who's at home sits out the next run" {
+  tab = open_muted("/")
+  type_words(tab, "breeze")
+  expect run_through(tab) == "Ada went home"
+  type_words(tab, "yemen")
+  tab.click("Run the belt")
+  expect tab.texts(css(".suitcase.watched")) == ["Y", ""]
+  tab.click("Skip ahead")
+  expect headline(tab) == "Bo went home"
+  expect run_through(tab) == "Nobody else could read a word"
+  expect verdicts(tab) == ["home", "home", "1 word fits"]
+}
+
 test "nothing can be typed on a moving belt, and a double click runs it or skips it just once" {
   set_time_limit(120s)
   tab = open_muted("/")
@@ -104,6 +117,14 @@ test "either of a flight's two solutions clears it" {
   tab.click("Skip ahead")
   expect tab.is_visible("Everyone has gone home.")
 }
+
+fn run_through(tab: BrowserTab) -> Text {
+  tab.click("Run the belt")
+  tab.click("Skip ahead")
+  headline(tab)
+}
+
+fn headline(tab: BrowserTab) -> Text { tab.texts(css(".announcement"))[0].cut('.').0 }
 
 // The degrees clockwise from the top at which a suitcase is drawn.
 fn angle_of_suitcase(tab: BrowserTab, number: Int) -> F64 {
