@@ -5,6 +5,7 @@ import ./progress
 import ./rules/flights { first_flight }
 import ./rules/game { Game }
 import ./rules/saved { SavedGame }
+import ./sound
 import ./views/announcement { Announcement }
 import ./views/board { Board }
 import ./views/carousel { Carousel }
@@ -29,6 +30,8 @@ claim never uses SavedGame.resume except [progress.resume]
 // These two can't be undone, so no key, task or other view may do them.
 claim never uses play.hint except [Controls]
 claim never uses play.start_over except [Farewell]
+
+with sound.Bells = sound.BrowserBells {}
 
 view Page() {
   <div id="terminal" class="dark" tabindex="-1" on.keydown={keys.press(event)}>

@@ -1,7 +1,14 @@
-import test_tabs { BrowserTab, css, wait }
+import test_tabs { BrowserTab, css, open_tab, wait }
 import ./helpers { open_muted, opening_belt, shown_belt, solved_belt, type_words, verdicts }
+import ./sound { Bells }
 
 with test_tabs
+
+type SilentBells {}
+
+SilentBells is Bells {
+  fn ring(self, _who: Int) {}
+}
 
 test "each traveler reads the suitcases as they pass, and then everyone goes home" {
   tab = open_muted("/")
@@ -50,6 +57,53 @@ test "someone who's at home sits out the next run" {
   expect headline(tab) == "Bo went home"
   expect run_through(tab) == "Nobody else could read a word"
   expect verdicts(tab) == ["home", "home", "1 word fits"]
+}
+
+test "whoever is at home, just the others light up, ring and are named"
+    with Bells = SilentBells {} {
+  set_time_limit(120s)
+  (at_home, expected) = each(
+    ("", "Ada and Bo went home"),
+    ("0", "Bo went home"),
+    ("1", "Ada went home"),
+    ("0,1", "Nobody else could read a word"),
+  )
+
+  // Ada and Bo have their words, and Cleo hasn't.
+  tab = open_tab("/")
+  save = `{"games":[[0,{"letters":".EBN.ZRMYEE.M","gone_home":[?]}]]}`
+  tab.store(:local, "progress", save.replace("?", at_home))
+  tab.set_frame_rate(10)
+  tab.click("Run the belt")
+  var lit_suitcases = Set<Int>(), lit_hops = Set<Int>()
+  while tab.is_visible("Skip ahead") {
+    for who in 0..3 {
+      if tab.count(css(".suitcase.watched.who-{who}")) > 0 { lit_suitcases.add(who) }
+      if tab.count(css(".route.who-{who} .lit")) > 0 { lit_hops.add(who) }
+    }
+
+    wait(1s)
+  }
+
+  expect headline(tab) == expected
+  for who, letters in [6, 5, 6] {
+    takes_part = not at_home.contains("{who}")
+    expect lit_suitcases.has(who) == takes_part and lit_hops.has(who) == takes_part
+    expect notes_rung_by(who) == if takes_part { letters } else { 0 }
+  }
+}
+
+test "someone who has come back takes part again" with Bells = SilentBells {} {
+  tab = open_muted("/")
+  type_words(tab, "breeze")
+  expect run_through(tab) == "Ada went home"
+  type_words(tab, "yema")
+  tab.click("Undo")
+  tab.click("Sound is off")
+  tab.click("Run the belt")
+  expect tab.texts(css(".suitcase.watched.who-0")) == ["B"] and notes_rung_by(0) == 1
+  tab.click("Skip ahead")
+  expect headline(tab) == "Ada went home"
 }
 
 test "nothing can be typed on a moving belt, and a double click runs it or skips it just once" {
@@ -117,6 +171,8 @@ test "either of a flight's two solutions clears it" {
   tab.click("Skip ahead")
   expect tab.is_visible("Everyone has gone home.")
 }
+
+fn notes_rung_by(who: Int) -> Int { Bells.ring.calls.count(call => call.args.who == who) }
 
 fn run_through(tab: BrowserTab) -> Text {
   tab.click("Run the belt")

@@ -15,11 +15,25 @@ var audio: AudioContext? = none
 pub fn toggle() { @setting.set(not @is_on) }
 
 pub fn ring_for(who: Int) {
-  if not @is_on { return }
+  if @is_on { Bells.ring(who) }
+}
+
+// This is a port so that a test can listen.
+pub port Bells {
+  ring(who: Int)
+}
+
+pub data BrowserBells {}
+
+pub BrowserBells is Bells {
+  fn ring(self, who: Int) { play_note(notes[who]) }
+}
+
+fn play_note(frequency: F64) {
   if @audio is none and window.supports("AudioContext") { @audio = AudioContext() }
   context = @audio else return
   now = context.current_time
-  tone = OscillatorNode(context, frequency: notes[who], type: :triangle)
+  tone = OscillatorNode(context, frequency: frequency, type: :triangle)
   volume = GainNode(context)
   volume.gain.set_value_at_time(0.0, now)
   volume.gain.linear_ramp_to_value_at_time(0.07, now + 0.01)
