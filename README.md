@@ -16,7 +16,6 @@ The page is written in Stet, whose pages are experimental. It has been tried onl
 The spec doesn't settle these.
 
 - **Should typing just a word's missing letters always work?** Today MN on `YE·E·` gives `YEMN·`, and JAN on `·AP··` gives `JAPN·`. The cursor could skip every filled suitcase, but then whole words wouldn't go in. Allowing both means guessing, since EL on `E··` may be the rest of EEL or the start of ELK.
-- **Should those who are at home sit out a later run?** Today their suitcases still light up, their notes ring, and they're named again as having gone home.
 - **Is the browser's ordinary storage enough?** All flights are saved as one value. A killed browser can lose the last minute, two tabs that save in the same instant can lose a move, and one damaged game makes the whole save unreadable. A record for each flight would be safer, but today's saves would have to be moved.
 
 ## How to play
@@ -25,7 +24,7 @@ The spec doesn't settle these.
 - Yellow letters are printed, and can't be changed. **Hint** prints one more, and can't be undone.
 - After a click or tap on Hint, Undo, Redo or Clear, Enter does what it does after typing. It presses a button that you've reached by Tab.
 - Each traveler shows how many words still fit. **Peek** lists them, and a click writes one.
-- You can **run the belt** at any time. Whoever reads a word goes home, but comes back if you spoil it. A flight is cleared once everyone is home.
+- You can **run the belt** at any time. Whoever reads a word goes home, but comes back if you spoil it. Those at home sit a run out: they light nothing, ring no note and aren't named. A flight is cleared once everyone is home.
 - Tabs on the same flight share one game. If a tab is behind when you make a move, it drops that move and catches up.
 - If storage is full, the page says so and you can play on. Once there's room, your next move saves every game that the tab couldn't, and keeps what other tabs have saved. If one of them has saved the same flight meanwhile, its game wins and this tab catches up.
 - If one flight's saved game is damaged, only that flight starts afresh. The other games stay, and so do the marks for cleared flights, and the next move keeps the old text as `progress.replaced`. If nothing in the save can be read, as when it isn't JSON, every flight starts afresh, and the old text is kept as `progress.unread`.
@@ -58,13 +57,13 @@ These are only tested.
 - All 2,190 flights can be built, and each is still the puzzle that it was. A brute-force search, which shares only the lists with the solver, also finds just the one solution of each by the original words.
 - The solver doesn't turn down a puzzle that has one solution, given the patience. It's compared with that search for two to seven travelers.
 - The lists are read correctly, and hold words of three to seven letters. Nothing checks that a word belongs to its subject.
-- The page shows what the rules say: the letters, the routes, the counts, Peek's groups, who's stuck, and who leaves during a run. Each control makes the right move, and whole flights are played at random in two tabs beside a plain model.
+- The page shows what the rules say: the letters, the routes, the counts, Peek's groups, who's stuck, and who lights up, leaves and is named in a run. Each control makes the right move, and whole flights are played at random in two tabs beside a plain model.
 - Leaving out printed letters, which letter Backspace picks, the cursor's other moves, Undo, that a hint prefers the suitcase at the cursor, addresses and a phone's width.
 - What Enter does after a click, a tap or Tab. The keypad hides nothing that Tab reaches, and a cleared flight keeps the focus on Next flight.
 - A save reaches the browser's storage and comes back, and one that's already there still opens. No move erases another tab's save, even before this tab has heard of it. A tab saves again after storage was full, which is tried at random in two tabs beside a plain model.
 - Whatever JSON takes the place of any part of one flight's save, the other flights keep their games and marks.
 
-The sound is tested only so far as a run finishes with it on.
+Whose notes ring is tested, and that a run finishes with the sound on, but not how they sound.
 
 ## The code
 

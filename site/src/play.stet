@@ -10,7 +10,7 @@ import ./rules/running
 import ./sound
 
 // What has just happened that the player should be told about.
-pub type News = nothing | ran | hinted(Place) | came_back(List<Int>)
+pub type News = nothing | ran(left: List<Int>) | hinted(Place) | came_back(List<Int>)
 
 const milliseconds_a_step = 260.0
 
@@ -166,15 +166,18 @@ fn move_belt() {
 task ring_notes {
   restart on @step
 
-  reached = @step else return
-  for who, reader in @game.puzzle.travelers {
-    if running.notices(reader, reached) { sound.ring_for(who) }
+  for who in @game.puzzle.everyone() {
+    if watched_by(who) is not none { sound.ring_for(who) }
   }
 }
+
+// The suitcase that the running belt has just brought to a traveler, if they notice it.
+pub fn watched_by(who: Int) -> Place? { @game.watched_by(who, try @step) }
 
 fn finish_run() {
   @moved = none
   var next = copy @game
   next.send_home()
-  if advance(next, :ran) and @game.is_home[@cursor.who] { @cursor.turn_to_unsatisfied(@game) }
+  left = next.gone_home().filter(who => not @game.is_home[who])
+  if advance(next, :ran(left)) and @game.is_home[@cursor.who] { @cursor.turn_to_unsatisfied(@game) }
 }

@@ -1,6 +1,7 @@
 // A puzzle that's being played.
-import ./belt { Belt, Place, all_places, is_part_of, place_count }
+import ./belt { Belt, Place, all_places, is_part_of, place_after, place_count }
 import ./puzzle { Puzzle }
+import ./running
 import ./travelers { Mood, reads_a_word }
 
 // `printed` has the letters that can't be changed, which are the puzzle's own and any hints.
@@ -134,6 +135,19 @@ pub fn Game.reletter(edit self, wanted: Belt) {
   })
 
   @letters = letters
+}
+
+// The suitcase that a traveler notices at this step of a run. Those at home sit the run out.
+pub fn Game.watched_by(self, who: Int, step: Size) -> Place? {
+  spec reader = @puzzle.travelers[who]
+  claim if @is_home[who] { result is none }
+  claim every i in 0..reader.length {
+    if not @is_home[who] and step == i * reader.interval { result == reader.place(i) }
+  }
+
+  traveler = @puzzle.travelers[who]
+  if @is_home[who] or not running.notices(traveler, step) { return none }
+  place_after(traveler.start, step)
 }
 
 // This is what comes of running the belt.

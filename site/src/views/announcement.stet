@@ -18,11 +18,11 @@ pub view Announcement() {
 }
 
 fn headline(news: play.News) -> Text {
-  gone_home = play.game.gone_home()
   match news {
     :nothing => ""
-    :ran if gone_home.is_empty() => "Nobody could read a word. "
-    :ran => "{wording.names_of(play.flight, gone_home)} went home. "
+    :ran(left) if not left.is_empty() => "{wording.names_of(play.flight, left)} went home. "
+    :ran(_) if play.game.is_home.has(true) => "Nobody else could read a word. "
+    :ran(_) => "Nobody could read a word. "
     :hinted(place) =>
       "Suitcase {place + 1} is {wording.letter_or(play.game.letters[place], "blank")}. "
     :came_back(returned) => "That brought {wording.names_of(play.flight, returned)} back! "

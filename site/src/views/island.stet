@@ -40,10 +40,11 @@ pub view Island() {
   </g>
 }
 
-// A run lights each hop at the step where it ends, and a won game leaves them all lit.
+// A run lights each hop at the step where it ends, unless its traveler is at home. A won game
+// leaves them all lit.
 fn is_lit(who: Int, ending_step: Int) -> Bool {
   match play.step {
-    some(step) => ending_step <= step
+    some(step) => ending_step <= step and not play.game.is_home[who]
     none => who == play.cursor.who or play.game.is_won()
   }
 }

@@ -1,6 +1,5 @@
 import ../play
-import ../rules/belt { Place, place_after }
-import ../rules/running
+import ../rules/belt { Place }
 import ./ring
 import ./wording
 
@@ -9,7 +8,7 @@ const belt_radius = 221.0
 pub view Suitcase(place: Place) {
   live letter = play.game.letters[place]
   live is_printed = play.game.printed[place] is not none
-  live watcher = play.game.puzzle.everyone().first_where(who => is_looking_at(who, place))
+  live watcher = play.game.puzzle.everyone().first_where(who => play.watched_by(who) == place)
   live angle = ring.degrees(F64(place) - (play.moved else 0.0))
 
   <g
@@ -37,13 +36,6 @@ pub view Suitcase(place: Place) {
       <text>{wording.letter_or(@letter, "")}</text>
     </g>
   </g>
-}
-
-// Whether the running belt has just brought this suitcase to a traveler who notices it.
-fn is_looking_at(who: Int, place: Place) -> Bool {
-  step = play.step else return false
-  traveler = play.game.puzzle.travelers[who]
-  running.notices(traveler, step) and place_after(traveler.start, step) == place
 }
 
 // Straps, ribs, corner guards or a zip.
