@@ -35,6 +35,19 @@ test "a hint prints the letter at the cursor, and neither Undo nor Clear removes
   expect tab.texts(css(".suitcase.printed")) == ["B", "Z", "R", "M", "Y", "E", "E"]
 }
 
+test "Undo and Redo pass over a letter that a hint has corrected" {
+  tab = open_tab("/")
+  type_in(tab, 4, "n")
+  type_in(tab, 2, "x")
+  tab.click("Suitcase 2")
+  tab.click("Hint")
+  expect shown_belt(tab) == ".EBN..RMYEE.."
+  tab.click("Undo")
+  expect shown_belt(tab) == ".EB...RMYEE.." and tab.is_disabled("Undo")
+  tab.click("Redo")
+  expect shown_belt(tab) == ".EBN..RMYEE.." and tab.is_disabled("Redo")
+}
+
 test "hints alone can finish the belt" {
   tab = open_tab("/")
   for _ in 0..7 { tab.click("Hint") }
@@ -115,6 +128,11 @@ fn open_with_every_tool_on(browser: Str = "tab") -> BrowserTab {
   type_words(tab, " yeabcdef")
   for _ in 0..3 { tab.press("ctrl+z") }
   tab
+}
+
+fn type_in(tab: BrowserTab, suitcase: Int, key: Str) {
+  tab.click("Suitcase {suitcase}")
+  tab.press(key)
 }
 
 fn tab_to(tab: BrowserTab, target: Str) {
