@@ -21,7 +21,7 @@ The spec doesn't settle these.
 ## How to play
 
 - Pick a traveler or a suitcase, and type. Type the whole word, straight over the letters that are already there. You may leave out a printed letter, unless the next one that you type is the same. The arrows move about, and Enter goes to the next unfinished word. A phone gets a keypad.
-- Yellow letters are printed, and can't be changed. **Hint** prints one more, and can't be undone.
+- Yellow letters are printed, and can't be changed. **Hint** prints one more, and can't be undone. Undo and Redo pass over any step that a hint has left with nothing to change, and are off when only those remain.
 - After a click or tap on Hint, Undo, Redo or Clear, Enter does what it does after typing. It presses a button that you've reached by Tab.
 - Each traveler shows how many words still fit. **Peek** lists them, and a click writes one.
 - You can **run the belt** at any time. Whoever reads a word goes home, but comes back if you spoil it. Those at home sit a run out: they light nothing, ring no note and aren't named. A flight is cleared once everyone is home.

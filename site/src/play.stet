@@ -6,6 +6,7 @@ import ./rules/belt { Belt, Letter, Place, blank_belt }
 import ./rules/cursor { Cursor }
 import ./rules/flights { Flight, FlightNumber, Night, first_flight }
 import ./rules/game { Game }
+import ./rules/retracing { Direction, retrace }
 import ./rules/running
 import ./sound
 
@@ -18,7 +19,7 @@ pub var flight = flight_in_address() else progress.latest_flight() else first_fl
 pub var game = progress.resume(@flight, @flight.puzzle())
 pub var cursor = Cursor {}
 pub var news = News.nothing
-pub var history = History<Belt>.new()
+var history = History<Belt>.new()
 
 // How many places the belt has moved, while it's running.
 pub var moved: F64? = none
@@ -26,6 +27,8 @@ pub var moved: F64? = none
 pub live step = @moved?.floor().to_int()
 pub live is_running = @moved is not none
 pub live can_edit = not @is_running and not @game.is_won()
+pub live can_undo = retrace(@history, @game, :back) is not none
+pub live can_redo = retrace(@history, @game, :forward) is not none
 pub live traveler = @cursor.traveler(@game)
 
 fn flight_in_address() -> Flight? {
@@ -93,14 +96,13 @@ pub fn clear() {
   if @can_edit { reletter(blank_belt) }
 }
 
-pub fn take_back() {
-  var letters = copy @game.letters
-  if @can_edit and @history.undo(edit letters) { set_letters(letters) }
-}
+pub fn take_back() { go_through_history(:back) }
 
-pub fn put_back() {
-  var letters = copy @game.letters
-  if @can_edit and @history.redo(edit letters) { set_letters(letters) }
+pub fn put_back() { go_through_history(:forward) }
+
+fn go_through_history(direction: Direction) {
+  found = retrace(@history, @game, direction) else return
+  if @can_edit and set_letters(found.letters) { @history = found.history }
 }
 
 // A hint isn't a step that can be undone, since it can't be unseen.

@@ -32,6 +32,8 @@ test "a hint prints the letter at the cursor, and neither Undo nor Clear removes
   expect shown_readings(tab)[0] == "BREXZE"
     and tab.has_text(css(".announcement"), "Suitcase 6 is Z.")
   tab.click("Undo")
+  expect shown_readings(tab)[0] == "BRE.ZE"
+  tab.click("Redo")
   tab.click("Clear the belt")
   expect tab.texts(css(".suitcase.printed")) == ["B", "Z", "R", "M", "Y", "E", "E"]
 }
