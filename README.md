@@ -11,13 +11,6 @@ The page is written in Stet, whose pages are experimental. It has been tried onl
     stet test           # runs the tests
     stet release        # writes the site to site/dist
 
-## Open questions
-
-The spec doesn't settle these.
-
-- **Should typing just a word's missing letters always work?** Today MN on `YE·E·` gives `YEMN·`, and JAN on `·AP··` gives `JAPN·`. The cursor could skip every filled suitcase, but then whole words wouldn't go in. Allowing both means guessing, since EL on `E··` may be the rest of EEL or the start of ELK.
-- **Is the browser's ordinary storage enough?** All flights are saved as one value. A killed browser can lose the last minute, two tabs that save in the same instant can lose a move, and one damaged game makes the whole save unreadable. A record for each flight would be safer, but today's saves would have to be moved.
-
 ## How to play
 
 - Pick a traveler or a suitcase, and type. Type the whole word, straight over the letters that are already there. You may leave out a printed letter, unless the next one that you type is the same. The arrows move about, and Enter goes to the next unfinished word. A phone gets a keypad.
@@ -31,6 +24,12 @@ The spec doesn't settle these.
 
 A word counts if it's on its subject's built-in list. The lists were written by hand, so some real words are missing from them. Words can be added, but the puzzles are frozen to the original lists. So a few flights have a second solution, and any solution clears a flight. Hints always come from the belt that the flight was built from, and Hint is off while every reading works.
 
+## Limits
+
+- **Typing the whole word is the way to type.** Just the missing letters may land in the wrong places, so MN on `YE·E·` gives `YEMN·`.
+- **A save is believed about who has been through a run,** as long as they read a word.
+- **A killed browser may lose its last minute,** and two tabs that save in the same instant may lose a move.
+
 ## The rules that it keeps
 
 These are proved, for every belt and every traveler, whatever the lists hold.
@@ -39,18 +38,20 @@ These are proved, for every belt and every traveler, whatever the lists hold.
 - **A traveler is stuck exactly when no word on their list, original or added, fits the letters placed.** So nobody is called stuck who could be satisfied just by filling in blanks.
 - A traveler's count is the number of words on their list that fit. Peek puts each listed word of the right length in just one group: it fits, it clashes only with the player's letters, or a printed letter rules it out. The right word is never ruled out.
 - Any flight that gets built has exactly one solution by the original words, and travelers accept all of those words.
-- A run sends home exactly those who read a word. Typing and hints send nobody home, and bring back just those whose word they spoil.
+- After a run, exactly those who read a word are at home. Nobody who's there already notices a suitcase. Typing and hints send nobody home, and bring back just those whose word they spoil.
 - A flight is cleared exactly when everyone is home, and nobody starts there. So it takes a run, and a run clears it if and only if every reading works at once.
 - Printed letters and hints match the working belt, and stay put until the flight is played again. A hint prints one suitcase and leaves the others alone. Typing and running print nothing.
 - The suitcase that's picked for a hint is blank or wrong, and one is found whenever there is one. No mistake or hint makes a game impossible to finish.
 - A key that suits the suitcase at the cursor letters that one alone, and moves one place along the word. Backspace erases nothing but the suitcase where the cursor ends up.
+- A step that's found for Undo or Redo changes a suitcase that isn't printed. That none is overlooked is only tested.
+- When a tab that couldn't save takes in what's stored, it takes just the games that have changed there, keeps its others, and loses no mark for a cleared flight. Noticing the failure and saving again are only tested.
 - A game resumes from its save with the same letters, hints and people at home, given the same puzzle. No two flights have the same index to be saved under.
 
 This is checked each time that a puzzle is built.
 
 - **Every puzzle has a complete working belt behind it.** Its printed letters come from that belt, and each suitcase has a reader. It's proved that no puzzle can be made without passing the check, and that the check refuses no such puzzle. That the builder always passes it, and doesn't panic there, is only tested.
 
-The proofs stop at the edge of rules/, and say nothing of a call that panics or never ends. Beyond that, the compiler checks that building a flight never asks for the list that has the added words, and seven claims in app.stet. Apart from resuming what the browser has stored, only the page's functions for a run can send people home, only the row of controls with Hint can print a letter, and only the tag with Play it again can start a game afresh. A save is believed about who has been through a run, as long as they read a word.
+The proofs stop at the edge of rules/, and say nothing of a call that panics or never ends. Beyond that, the compiler checks that building a flight never asks for the list that has the added words, and seven claims in app.stet. Apart from resuming what the browser has stored, only the page's functions for a run can send people home, only the row of controls with Hint can print a letter, and only the tag with Play it again can start a game afresh.
 
 These are only tested.
 
@@ -58,7 +59,7 @@ These are only tested.
 - The solver doesn't turn down a puzzle that has one solution, given the patience. It's compared with that search for two to seven travelers.
 - The lists are read correctly, and hold words of three to seven letters. Nothing checks that a word belongs to its subject.
 - The page shows what the rules say: the letters, the routes, the counts, Peek's groups, who's stuck, and who lights up, leaves and is named in a run. Each control makes the right move, and whole flights are played at random in two tabs beside a plain model.
-- Leaving out printed letters, which letter Backspace picks, the cursor's other moves, Undo, that a hint prefers the suitcase at the cursor, addresses and a phone's width.
+- Leaving out printed letters, which letter Backspace picks, the cursor's other moves, Undo and Redo, that a hint prefers the suitcase at the cursor, addresses and a phone's width.
 - What Enter does after a click, a tap or Tab. The keypad hides nothing that Tab reaches, and a cleared flight keeps the focus on Next flight.
 - A save reaches the browser's storage and comes back, and one that's already there still opens. No move erases another tab's save, even before this tab has heard of it. A tab saves again after storage was full, which is tried at random in two tabs beside a plain model.
 - Whatever JSON takes the place of any part of one flight's save, the other flights keep their games and marks.
@@ -73,6 +74,7 @@ Whose notes ring is tested, and that a run finishes with the sound on, but not h
 | rules/builder.stet | Letters a whole belt a word at a time, and then picks letters to print that leave one solution |
 | rules/proofs/ | Why the solver overlooks no solution |
 | rules/words/ | The original lists, which are frozen. Puzzles are built from each file's first paragraph, and the second is accepted too |
+| rules/progress.stet | Reads a damaged save, and joins an unsaved one with other tabs' |
 | play.stet | The game on the screen, and what the player can do to it |
 | keys.stet, progress.stet, sound.stet | The keyboard, saving and the notes of a run |
 | views/ | The HTML and SVG, each file with its own styles |
