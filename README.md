@@ -20,7 +20,7 @@ The page is written in Stet, whose pages are experimental. It has been tried onl
 - You can **run the belt** at any time. Whoever reads a word goes home, but comes back if you spoil it. Those at home sit a run out: they light nothing, ring no note and aren't named. A flight is cleared once everyone is home.
 - Tabs on the same flight share one game. If a tab is behind when you make a move, it drops that move and catches up.
 - If storage is full, the page says so and you can play on. Once there's room, your next move saves every game that the tab couldn't, and keeps what other tabs have saved. If one of them has saved the same flight meanwhile, its game wins and this tab catches up.
-- If one flight's saved game is damaged, only that flight starts afresh. The other games stay, and so do the marks for cleared flights, and the next move keeps the old text as `progress.replaced`. If nothing in the save can be read, as when it isn't JSON, every flight starts afresh, and the old text is kept as `progress.unread`.
+- If one flight's saved game is damaged, only that flight starts afresh. The other games stay, and so do the marks for cleared flights. The next move keeps the old text as `progress.replaced`. If nothing in the save can be read, as when it isn't JSON, every flight starts afresh, and the old text is kept as `progress.unread`.
 
 A word counts if it's on its subject's built-in list. The lists were written by hand, so some real words are missing from them. Words can be added, but the puzzles are frozen to the original lists. So a few flights have a second solution, and any solution clears a flight. Hints always come from the belt that the flight was built from, and Hint is off while every reading works.
 
@@ -36,7 +36,7 @@ These are proved, for every belt and every traveler, whatever the lists hold.
 
 - **A traveler reads exactly the places reached by counting their interval round the loop,** from their mark, and never reads one twice. Counting the suitcases that pass on the running belt gives the same letters, and a run is long enough for everyone to finish.
 - **A traveler is stuck exactly when no word on their list, original or added, fits the letters placed.** So nobody is called stuck who could be satisfied just by filling in blanks.
-- A traveler's count is the number of words on their list that fit. Peek puts each listed word of the right length in just one group: it fits, it clashes only with the player's letters, or a printed letter rules it out. The right word is never ruled out.
+- A traveler's count is the number of words on their list that fit. Peek puts each listed word of the right length in just one group: it fits, it clashes only with the player's letters, or a printed letter rules it out. The word that the flight was built from is never ruled out.
 - Any flight that gets built has exactly one solution by the original words, and travelers accept all of those words.
 - After a run, exactly those who read a word are at home. Nobody who's there already notices a suitcase. Typing and hints send nobody home, and bring back just those whose word they spoil.
 - A flight is cleared exactly when everyone is home, and nobody starts there. So it takes a run, and a run clears it if and only if every reading works at once.
@@ -49,7 +49,7 @@ These are proved, for every belt and every traveler, whatever the lists hold.
 
 This is checked each time that a puzzle is built.
 
-- **Every puzzle has a complete working belt behind it.** Its printed letters come from that belt, and each suitcase has a reader. It's proved that no puzzle can be made without passing the check, and that the check refuses no such puzzle. That the builder always passes it, and doesn't panic there, is only tested.
+- **Every puzzle has a complete working belt behind it,** made of original words. Its printed letters come from that belt, and each suitcase has a reader. It's proved that no puzzle can be made without passing the check, and that the check refuses no such puzzle. That the builder always passes it, and doesn't panic there, is only tested.
 
 The proofs stop at the edge of rules/, and say nothing of a call that panics or never ends. Beyond that, the compiler checks that building a flight never asks for the list that has the added words, and seven claims in app.stet. Apart from resuming what the browser has stored, only the page's functions for a run can send people home, only the row of controls with Hint can print a letter, and only the tag with Play it again can start a game afresh.
 
