@@ -13,7 +13,8 @@ The page is written in Stet, whose pages are experimental. It has been tried onl
 
 ## How to play
 
-- Pick a traveler or a suitcase, and type. Type the whole word, straight over the letters that are already there. You may leave out a printed letter, unless the next one that you type is the same. The arrows move about, and Enter goes to the next unfinished word. A phone gets a keypad.
+- Pick a traveler or a suitcase, and type. Type the whole word, straight over the letters that are already there. You may leave out a printed letter, unless the next one that you type is the same. The arrows move about, and Enter goes to the next unfinished word. A phone gets a keypad, and at 390 by 700 it shows the belt, the announcement, Hint, Run and the current traveler without scrolling.
+- After a reload, the cursor starts on the first traveler who doesn't read a word, if there is one.
 - Yellow letters are printed, and can't be changed. **Hint** prints one more, and can't be undone. Undo and Redo pass over any step that a hint has left with nothing to change, and are off when only those remain.
 - After a click or tap on Hint, Undo, Redo or Clear, Enter does what it does after typing. It presses a button that you've reached by Tab.
 - Each traveler shows how many words still fit. **Peek** lists them, and a click writes one.
@@ -23,6 +24,28 @@ The page is written in Stet, whose pages are experimental. It has been tried onl
 - If one flight's saved game is damaged, only that flight starts afresh. The other games stay, and so do the marks for cleared flights. The next move keeps the old text as `progress.replaced`. If nothing in the save can be read, as when it isn't JSON, every flight starts afresh, and the old text is kept as `progress.unread`.
 
 A word counts if it's on its subject's built-in list. The lists were written by hand, so some real words are missing from them. Words can be added, but the puzzles are frozen to the original lists. So a few flights have a second solution, and any solution clears a flight. Hints always come from the belt that the flight was built from, and Hint is off while every reading works.
+
+## Making a flight
+
+**Make a flight** opens your one draft, which outlasts leaving and reloading. A flight that you make is a charter.
+
+- Add, change or remove up to seven travelers, on different marks. Changing or removing one leaves the letters alone. They're listed by their marks, and take their names from them.
+- Typing, counts, being stuck and Peek work as in play, but there's no Hint and no run. A suitcase that nobody reads can be picked, lettered and erased too.
+- **Print** marks or unmarks the suitcase at the cursor, if it has a letter. Here a key or a Peek word goes straight over a printed letter, and the suitcase stays printed. Erasing it unmarks it.
+- **Find a word** lists each word on a subject that a new traveler could read from a free mark without changing a letter. While any suitcase has no reader, the route has to reach one. A word is shown once, at the placing that shares the most letters with the belt, then the lowest mark, then the smallest interval. Those that share most come first, and then it's alphabetical. A click adds the traveler and writes the word, as one step. With seven travelers there's none.
+- **Start afresh** empties the draft. Undo and Redo cover that, and every other change.
+
+The page shows the first of these checks that fails, or else the link and a button that copies it. Added words count throughout.
+
+1. There are at least three travelers.
+2. Every suitcase has a reader.
+3. Everyone reads a word.
+4. Nobody's word is wholly printed.
+5. The printed letters leave exactly one solution.
+
+A link opens as an unplayed flight called Charter, even for its maker, with hints from the maker's belt. Each charter has its own saved game. Those and the draft follow the rules above for tabs, damage and full storage. Clearing a charter marks no nightly flight, and the bare address still opens the latest nightly one.
+
+A link that's cut short, malformed, outside the limits or fails checks 1 to 4 says "This link is damaged.", and saves nothing. Check 5 isn't applied to links, so adding a word never breaks one.
 
 ## Limits
 
