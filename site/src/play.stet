@@ -17,7 +17,7 @@ const milliseconds_a_step = 260.0
 
 pub var flight = flight_in_address() else progress.latest_flight() else first_flight
 pub var game = progress.resume(@flight, @flight.puzzle())
-pub var cursor = Cursor {}
+pub var cursor = Cursor.at_first_unsatisfied(@game)
 pub var news = News.nothing
 var history = History<Belt>.new()
 

@@ -172,6 +172,22 @@ test "either of a flight's two solutions clears it" {
   expect tab.is_visible("Everyone has gone home.")
 }
 
+test "after a reload, the cursor is on the first traveler who doesn't read a word" {
+  (typed, is_run, expected) = each(
+    ("breeze", true, "Bo"),
+    ("breeze yemen", false, "Cleo"),
+    ("breeze yex", false, "Bo"),
+    (" yemen", true, "Ada"),
+    ("breeze yemen helmet", false, "Ada"),
+  )
+
+  tab = open_muted("/")
+  type_words(tab, typed)
+  if is_run { _ = run_through(tab) }
+  tab.reload()
+  expect tab.name_of(css(".board .current")).starts_with("{expected}'s letter 1,")
+}
+
 fn notes_rung_by(who: Int) -> Int { Bells.ring.calls.count(call => call.args.who == who) }
 
 fn run_through(tab: BrowserTab) -> Text {

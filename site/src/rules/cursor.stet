@@ -6,6 +6,11 @@ import ./travelers { Traveler }
 // `who` is an index into the puzzle's travelers, and `position` is an index into their word.
 pub data Cursor { who: Int = 0, position: Int = 0 }
 
+// The start of the first word that isn't finished, or else of the first word.
+pub fn Cursor.at_first_unsatisfied(game: Game) -> Cursor {
+  Cursor { who: in_turn(game, 0).first_where(who => game.mood(who) != :satisfied) else 0 }
+}
+
 pub fn Cursor.traveler(self, game: Game) -> Traveler { game.puzzle.travelers[@who] }
 
 pub fn Cursor.place(self, game: Game) -> Place { @traveler(game).place(@position) }
