@@ -51,5 +51,5 @@
 
 @media (width < 60rem) {
   .hall { grid-template-columns: minmax(0, 1fr); gap: 0; max-width: 38rem; padding: 0 0.4rem }
-  .desk { padding-top: 0 }
+  .desk { gap: 0.4rem; padding-top: 0 }
 }

@@ -3,7 +3,7 @@
 //   Ada   starts at 3,  every 4th:  3 7 11 2 6 10   BREEZE
 //   Bo    starts at 9,  every 2nd:  9 11 13 2 4     YEMEN
 //   Cleo  starts at 12, every 3rd:  12 2 5 8 11 1   HELMET
-import test_tabs { BrowserTab, css, open_tab }
+import test_tabs { BrowserTab, css, open_blank_tab, open_tab }
 
 pub const opening_belt = "..B...RMYEE.."
 pub const solved_belt = "TEBNLZRMYEEHM"
@@ -13,6 +13,25 @@ pub fn open_muted(address: Str, browser: Str = "tab") -> BrowserTab {
   tab = open_tab(address, browser: browser)
   tab.store(:local, "sound", "false")
   tab
+}
+
+pub fn open_on_phone(address: Str) -> BrowserTab {
+  tab = open_blank_tab()
+  tab.add_touch_screen()
+  tab.resize(390, 700)
+  tab.visit(address)
+  tab
+}
+
+// The page is at its top, and each part is wholly in the window, clear of the others.
+pub fn expect_on_first_screen(phone: BrowserTab, parts: [Text]) {
+  expect phone.bounding_box(css("header")).y == 0.0
+  boxes = parts.map(part => phone.bounding_box(part))
+  for at, box in boxes {
+    expect box.x >= 0.0 and box.x + box.width <= 390.0
+    expect box.y >= 0.0 and box.y + box.height <= 700.0
+    expect not boxes[..at].any(other => other.overlaps(box))
+  }
 }
 
 // Presses a key for each letter, and Enter for each space.

@@ -10,3 +10,12 @@
   line-height: 1.35;
 }
 .announcement :global(svg) { flex: none; width: 1.4rem; height: 1.4rem; color: var(--sign) }
+
+/* Here it keeps room for three, and stays above the controls. */
+@media (width < 60rem) {
+  .announcement { order: -2; gap: 0.5rem; min-height: 3.1rem; padding-inline: 0.25rem }
+}
+
+@media (width < 32rem) {
+  .announcement { font-size: 0.82rem; line-height: 1.25 }
+}

@@ -13,6 +13,7 @@
 .rubber { fill: #1b1e29 }
 .slats { fill: none; stroke: #303546; stroke-width: 2 }
 
+/* It leaves room for the header, the announcement, the controls and the keypad. */
 @media (width < 60rem) {
-  .carousel { position: static; max-height: max(19rem, 100dvh - 20rem) }
+  .carousel { position: static; max-height: max(17rem, 100dvh - 26rem) }
 }

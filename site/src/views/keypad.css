@@ -29,6 +29,12 @@
   :global(.desk *) { scroll-margin-bottom: 17rem }
 }
 
+/* A subject that takes two lines then makes the keypad no taller, so it can't reach the controls. */
+@media (24rem <= width < 32rem) {
+  .keypad :global(.about) { min-height: 3.1rem; padding-block: 0 }
+  :global(.desk .controls *) { scroll-margin-bottom: 13.5rem }
+}
+
 /* On a phone that's held sideways, it would cover most of the page. */
 @media (height < 32rem) {
   .keypad { position: static }

@@ -1,5 +1,7 @@
 import test_tabs { css, open_blank_tab, role, wait }
-import ../helpers { open_muted, shown_belt, solved_belt }
+import ../helpers { expect_on_first_screen, open_muted, open_on_phone, shown_belt, solved_belt }
+import ../rules/belt { all_places, spell }
+import ../rules/flights { Flight }
 
 with test_tabs
 
@@ -14,6 +16,32 @@ test "a flight can be cleared on a phone, by the keypad alone" {
   tab.click("Run")
   wait(8s)
   expect tab.is_visible("Next flight") and not tab.is_visible("Erase")
+}
+
+test "a phone shows the belt, the announcement, Hint, Run and the keypad without scrolling" {
+  set_time_limit(120s)
+  flight = Flight { night: each(1, 365), number: 6 }
+  parts: List<Text> = [
+    css(".carousel"), css(".announcement"), "Hint", "Run the belt", css(".keypad"),
+  ]
+
+  tab = open_on_phone("/?night={flight.night}&flight=6")
+  for _ in 0..7 {
+    expect_on_first_screen(tab, parts)
+    expect tab.is_visible(css(".keypad .traveler.selected"))
+    tab.tap("Next")
+  }
+
+  // The announcement is longest after a run that sends nearly everyone home.
+  puzzle = flight.puzzle()
+  var letters = copy puzzle.solution
+  letters[all_places.min_by(place => puzzle.readers_of(place).size) else panic("no places")] = none
+  save = `{"games":[[#,{"letters":"?"}]]}`.replace("#", "{flight.index()}")
+  tab.store(:local, "progress", save.replace("?", spell(letters)))
+  tab.set_reduced_motion(true)
+  tab.tap("Run the belt")
+  expect tab.count(css(".gone")) == 6
+  expect_on_first_screen(tab, parts)
 }
 
 test "the busiest flight fits the width of any screen" {
