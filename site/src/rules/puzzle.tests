@@ -1,4 +1,5 @@
 import ./belt { parse_belt }
+import ./flights { Flight }
 import ./travelers { Traveler }
 
 // They read CORAL, KAZOO and CROATIA.
@@ -20,9 +21,17 @@ expect sample().solution == working
 test "a belt that doesn't work isn't a puzzle" {
   broken = parse_belt(each("ZTROCIOKRAACX", "ZTROCIOKRAAC."))
   expect Puzzle.of(three, broken, parse_belt("")) is none
+  expect Puzzle.of_any_words(three, broken, parse_belt("")) is none
 }
 
 test "nor is one with a misprint, or with a suitcase that nobody reads" {
   expect Puzzle.of(three, working, parse_belt("A")) is none
   expect Puzzle.of(three[..2], working, parse_belt("")) is none
+}
+
+test "a charter's belt may have an added word, and a nightly one may not" {
+  wasp = Flight { night: 1, number: 2 }.puzzle()
+  carp = parse_belt("PPUAYONJCPATR")
+  expect Puzzle.of_any_words(wasp.travelers, carp, wasp.printed)?.solution == carp
+  expect Puzzle.of(wasp.travelers, carp, wasp.printed) is none
 }
