@@ -17,19 +17,20 @@ const milliseconds_a_step = 260.0
 
 pub var flight = flight_in_address() else progress.latest_flight() else first_flight
 pub var game = progress.resume(@flight, @flight.puzzle())
-pub var cursor = Cursor.at_first_unsatisfied(@game)
+pub var cursor = Cursor.at_first_unsatisfied(@game.scene())
 pub var news = News.nothing
 var history = History<Belt>.new()
 
 // How many places the belt has moved, while it's running.
 pub var moved: F64? = none
 
+pub live scene = @game.scene()
 pub live step = @moved?.floor().to_int()
 pub live is_running = @moved is not none
 pub live can_edit = not @is_running and not @game.is_won()
 pub live can_undo = retrace(@history, @game, :back) is not none
 pub live can_redo = retrace(@history, @game, :forward) is not none
-pub live traveler = @cursor.traveler(@game)
+pub live traveler = @cursor.traveler(@scene)
 
 fn flight_in_address() -> Flight? {
   night = try Night.of(try router.query("night")?.to_int())
@@ -70,22 +71,22 @@ fn begin(take fresh: Game) {
 
 pub fn select(who: Int, position: Int = 0) { @cursor = Cursor { who, position } }
 
-pub fn pick_suitcase(place: Place) { @cursor.pick(@game, place) }
+pub fn pick_suitcase(place: Place) { @cursor.pick(@scene, place) }
 
-pub fn step_cursor(steps: Int) { @cursor.step(@game, steps) }
+pub fn step_cursor(steps: Int) { @cursor.step(@scene, steps) }
 
-pub fn turn_cursor(steps: Int) { @cursor.turn(@game, steps) }
+pub fn turn_cursor(steps: Int) { @cursor.turn(@scene, steps) }
 
 pub fn go_on() {
-  if @game.is_ready() { run_belt() } else { @cursor.turn_to_unsatisfied(@game) }
+  if @game.is_ready() { run_belt() } else { @cursor.turn_to_unsatisfied(@scene) }
 }
 
 pub fn type_letter(letter: Letter) {
-  if @can_edit { reletter(@cursor.type_letter(@game, letter)) }
+  if @can_edit { reletter(@cursor.type_letter(@scene, letter)) }
 }
 
 pub fn backspace() {
-  if @can_edit { reletter(@cursor.backspace(@game)) }
+  if @can_edit { reletter(@cursor.backspace(@scene)) }
 }
 
 pub fn write_word(word: Str) {
@@ -181,5 +182,7 @@ fn finish_run() {
   var next = copy @game
   next.send_home()
   left = next.gone_home().filter(who => not @game.is_home[who])
-  if advance(next, :ran(left)) and @game.is_home[@cursor.who] { @cursor.turn_to_unsatisfied(@game) }
+  if advance(next, :ran(left)) and @game.is_home[@cursor.who] {
+    @cursor.turn_to_unsatisfied(@scene)
+  }
 }

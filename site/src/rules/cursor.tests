@@ -1,19 +1,20 @@
 import ./belt { letter_of, spell }
 import ./puzzle { sample }
+import ./game
 
 // Returns what a traveler reads after these keys, where "<" is Backspace.
 fn after_keys(who: Int, keys: Str) -> Text {
-  var game = Game(sample()), cursor = Cursor { who }
+  var game = game.Game(sample()), cursor = Cursor { who }
   for key in keys.chars {
     letters = match letter_of("{key}") {
-      some(letter) => cursor.type_letter(game, letter)
-      none => cursor.backspace(game)
+      some(letter) => cursor.type_letter(game.scene(), letter)
+      none => cursor.backspace(game.scene())
     }
 
     game.reletter(letters)
   }
 
-  spell(cursor.traveler(game).reading(game.letters))
+  spell(cursor.traveler(game.scene()).reading(game.letters))
 }
 
 test "a word can be typed whole, or without its printed letters" {
@@ -39,32 +40,32 @@ test "Backspace erases one letter at a time, and steps over printed ones" {
 }
 
 test "picking a suitcase again turns to the next traveler who reads it" {
-  game = Game(sample())
+  game = game.Game(sample())
   var cursor = Cursor {}
-  cursor.pick(game, 6)
+  cursor.pick(game.scene(), 6)
   expect cursor == Cursor { who: 0, position: 1 }
-  cursor.pick(game, 6)
+  cursor.pick(game.scene(), 6)
   expect cursor == Cursor { who: 1, position: 4 }
-  cursor.pick(game, 6)
+  cursor.pick(game.scene(), 6)
   expect cursor == Cursor { who: 2, position: 2 }
-  cursor.pick(game, 6)
+  cursor.pick(game.scene(), 6)
   expect cursor == Cursor { who: 0, position: 1 }
 }
 
 test "any suitcase can be picked from anywhere" (places: List<Place>) {
-  game = Game(sample())
+  game = game.Game(sample())
   var cursor = Cursor {}
   for place in places {
-    cursor.pick(game, place)
-    expect cursor.place(game) == place
+    cursor.pick(game.scene(), place)
+    expect cursor.place(game.scene()) == place
   }
 }
 
 test "turning goes round, and can skip those who are satisfied" {
-  var game = Game(sample()), cursor = Cursor { position: 3 }
-  cursor.turn(game, -1)
+  var game = game.Game(sample()), cursor = Cursor { position: 3 }
+  cursor.turn(game.scene(), -1)
   expect cursor == Cursor { who: 2 }
   game.reletter(game.puzzle.travelers[0].write("CORAL", game.letters))
-  cursor.turn_to_unsatisfied(game)
+  cursor.turn_to_unsatisfied(game.scene())
   expect cursor == Cursor { who: 1 }
 }

@@ -2,6 +2,7 @@
 import ./belt { Belt, Place, all_places, is_part_of, place_after, place_count }
 import ./puzzle { Puzzle }
 import ./running
+import ./scene { Scene }
 import ./travelers { Mood, reads_a_word }
 
 // `printed` has the letters that can't be changed, which are the puzzle's own and any hints.
@@ -46,43 +47,14 @@ pub fn Game.new(take puzzle: Puzzle) -> Game {
   Game { letters: puzzle.printed, printed: puzzle.printed, is_home, puzzle }
 }
 
-pub fn Game.mood(self, who: Int) -> Mood { @puzzle.travelers[who].mood(@letters) }
+pub fn Game.scene(self) -> Scene {
+  claim result.travelers == @puzzle.travelers
+  claim result.letters == @letters and result.printed == @printed
 
-// A subject's words of the right length. `clashing` ones fit the printed letters, but not the
-// player's.
-pub data Choices { fitting: List<Text>, clashing: List<Text>, ruled_out: List<Text> }
-
-pub fn Game.choices(self, who: Int) -> Choices {
-  spec reader = @puzzle.travelers[who]
-  spec listed = reader.subject.words()
-  claim result.fitting == listed.filter(word => reader.fits(word, @letters))
-  claim every word: Text {
-    result.clashing.has(word)
-      == (listed.has(word) and reader.fits(word, @printed) and not reader.fits(word, @letters))
-  }
-
-  claim every word: Text {
-    result.ruled_out.has(word)
-      == (listed.has(word) and word.size == reader.length and not reader.fits(word, @printed))
-  }
-
-  // No word is lost between the groups, or is in two of them.
-  claim every word in listed {
-    Int(result.fitting.has(word)) + Int(result.clashing.has(word)) + Int(result.ruled_out.has(word))
-      == Int(word.size == reader.length)
-  }
-
-  // Peek never tells the player that the right word is ruled out.
-  claim every word in result.ruled_out { not reader.fits(word, @puzzle.solution) }
-
-  traveler = @puzzle.travelers[who]
-  words = traveler.subject.words().filter(word => word.size == traveler.length)
-  Choices {
-    fitting: traveler.fitting_words(@letters),
-    clashing: traveler.fitting_words(@printed).filter(word => not traveler.fits(word, @letters)),
-    ruled_out: words.filter(word => not traveler.fits(word, @printed)),
-  }
+  Scene(@puzzle.travelers, @letters, @printed)
 }
+
+pub fn Game.mood(self, who: Int) -> Mood { @puzzle.travelers[who].mood(@letters) }
 
 // Whether every reading works, so that running the belt would send everyone home.
 pub fn Game.is_ready(self) -> Bool {
@@ -215,6 +187,14 @@ fn overlay(top: Belt, beneath: Belt) -> Belt {
   }
 
   shown
+}
+
+// Peek never tells the player that the right word is ruled out.
+pub proof fn the_answer_is_never_ruled_out(game: Game, who: Int) {
+  require 0 <= who < game.puzzle.travelers.size
+  claim every word in game.scene().choices(who).ruled_out {
+    not game.puzzle.travelers[who].fits(word, game.puzzle.solution)
+  }
 }
 
 // No mistake and no hint can leave a game that's impossible to finish.

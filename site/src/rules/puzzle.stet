@@ -80,7 +80,3 @@ pub spec fn Puzzle.has_one_solution(self) -> Bool {
 
 // A traveler is known by their index, which is called `who` throughout.
 pub fn Puzzle.everyone(self) -> List<Int> { List.filled_by(@travelers.size, who => who) }
-
-pub fn Puzzle.readers_of(self, place: Place) -> List<Int> {
-  @everyone().filter(who => @travelers[who].route().has(place))
-}

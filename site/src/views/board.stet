@@ -52,7 +52,7 @@ view Cell(at: Cursor, place: Int, reader: Str) {
   <button
     class="cell plain"
     class.printed={play.game.printed[place] is not none}
-    class.linked={play.can_edit and place == play.cursor.place(play.game)}
+    class.linked={play.can_edit and place == play.cursor.place(play.scene)}
     class.current={play.can_edit and at == play.cursor}
     data-place={place + 1}
     aria-label="{reader}'s letter {at.position + 1}, on suitcase {place + 1}: {wording.letter_or(@letter, "blank")}"

@@ -35,7 +35,8 @@ test "a phone shows the belt, the announcement, Hint, Run and the keypad without
   // The announcement is longest after a run that sends nearly everyone home.
   puzzle = flight.puzzle()
   var letters = copy puzzle.solution
-  letters[all_places.min_by(place => puzzle.readers_of(place).size) else panic("no places")] = none
+  quiet = all_places.min_by(place => puzzle.travelers.count(one => one.route().has(place)))
+  letters[quiet else panic("there are no places")] = none
   save = `{"games":[[#,{"letters":"?"}]]}`.replace("#", "{flight.index()}")
   tab.store(:local, "progress", save.replace("?", spell(letters)))
   tab.set_reduced_motion(true)

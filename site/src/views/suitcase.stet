@@ -16,7 +16,7 @@ pub view Suitcase(place: Place) {
     class.watched={@watcher is not none}
     class.printed={@is_printed}
     class.noticed={play.can_edit and play.traveler.route().has(place)}
-    class.current={play.can_edit and place == play.cursor.place(play.game)}
+    class.current={play.can_edit and place == play.cursor.place(play.scene)}
     transform="rotate({@angle.to_fixed(2)}) translate(0 {-belt_radius})"
     role="button"
     aria-label="Suitcase {place + 1}"
@@ -48,7 +48,7 @@ table trim(style: Int) -> Str {
 
 // A suitcase has a sticker in the color of each traveler who reads it.
 view Stickers(place: Place) {
-  live readers = play.game.puzzle.readers_of(place)
+  live readers = play.scene.readers_of(place)
 
   for index, who in @readers key who {
     <circle

@@ -3,7 +3,7 @@ import ../play
 import ./wording
 
 pub view WordList() {
-  live choices = play.game.choices(play.cursor.who)
+  live choices = play.scene.choices(play.cursor.who)
   live name = wording.name(play.flight, play.cursor.who)
 
   <details class="word-list">
