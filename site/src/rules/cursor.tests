@@ -1,10 +1,10 @@
 import ./belt { letter_of, spell }
 import ./puzzle { sample }
-import ./game
+import ./game { Game }
 
 // Returns what a traveler reads after these keys, where "<" is Backspace.
 fn after_keys(who: Int, keys: Str) -> Text {
-  var game = game.Game(sample()), cursor = Cursor { who }
+  var game = Game(sample()), cursor = Cursor { who }
   for key in keys.chars {
     letters = match letter_of("{key}") {
       some(letter) => cursor.type_letter(game.scene(), letter)
@@ -40,7 +40,7 @@ test "Backspace erases one letter at a time, and steps over printed ones" {
 }
 
 test "picking a suitcase again turns to the next traveler who reads it" {
-  game = game.Game(sample())
+  game = Game(sample())
   var cursor = Cursor {}
   cursor.pick(game.scene(), 6)
   expect cursor == Cursor { who: 0, position: 1 }
@@ -53,7 +53,7 @@ test "picking a suitcase again turns to the next traveler who reads it" {
 }
 
 test "any suitcase can be picked from anywhere" (places: List<Place>) {
-  game = game.Game(sample())
+  game = Game(sample())
   var cursor = Cursor {}
   for place in places {
     cursor.pick(game.scene(), place)
@@ -62,7 +62,7 @@ test "any suitcase can be picked from anywhere" (places: List<Place>) {
 }
 
 test "turning goes round, and can skip those who are satisfied" {
-  var game = game.Game(sample()), cursor = Cursor { position: 3 }
+  var game = Game(sample()), cursor = Cursor { position: 3 }
   cursor.turn(game.scene(), -1)
   expect cursor == Cursor { who: 2 }
   game.reletter(game.puzzle.travelers[0].write("CORAL", game.letters))

@@ -79,7 +79,7 @@ pub fn every_solution(travelers: [Traveler], belt: Belt) -> List<Belt> {
   found
 }
 
-fn with_word(belt: Belt, traveler: Traveler, word: Str) -> Belt? {
+pub fn with_word(belt: Belt, traveler: Traveler, word: Str) -> Belt? {
   if word.size != traveler.length { return none }
   var written = belt, place = traveler.start
   for letter in word.bytes {
