@@ -47,6 +47,22 @@ A link opens as an unplayed flight called Charter, even for its maker, with hint
 
 A link that's cut short, malformed, outside the limits or fails checks 1 to 4 says "This link is damaged.", and saves nothing. Check 5 isn't applied to links, so adding a word never breaks one.
 
+### The link
+
+It's this site's address, then `/?c=`, and then a row of numbers that have two digits each.
+
+1. The number of travelers, from 03 to 07.
+2. A number for each suitcase, from 1 to 13. Take its letter, with A as 0 and Z as 25, add the suitcase's number, and keep the remainder after dividing by 26. Add 50 if it's printed.
+3. Three numbers for each traveler, in rising order of their marks: the mark, from 01 to 13; the interval's digit and then the length's; and the subject.
+
+The subjects are 00 animal, 01 bird, 02 part of the body, 03 clothing, 04 color, 05 country, 06 drink, 07 sport or game, 08 instrument, 09 job, 10 tree or flower, 11 fruit or vegetable, 12 sea creature, 13 tool, 14 vehicle and 15 weather. Any other code is malformed.
+
+So PENGUIN, ASPEN, PANDA and SUN on `PNIEDNNAPGSAU`, with suitcases 1 and 9 printed, give this, without the spaces:
+
+    /?c=04 66151108081920087416031207 013701 083510 093500 112315
+
+That hides the answer from a glance, but not from someone who works it out.
+
 ## Limits
 
 - **Typing the whole word is the way to type.** Just the missing letters may land in the wrong places, so MN on `YE·E·` gives `YEMN·`.

@@ -23,6 +23,20 @@ pub fn Draft.new() -> Draft {
   Draft { travelers: [], letters: blank_belt, printed: blank_belt }
 }
 
+// Returns none if these break any of a draft's rules.
+pub fn Draft.of(take travelers: List<Traveler>, letters: Belt, printed: Belt) -> Draft? {
+  if travelers.size > max_travelers { return none }
+  for later in 0..travelers.size {
+    if travelers[..later].any(earlier => earlier.start >= travelers[later].start) { return none }
+  }
+
+  for place in 0..place_count {
+    if printed[place] is not none and printed[place] != letters[place] { return none }
+  }
+
+  Draft { travelers, letters, printed }
+}
+
 pub fn Draft.scene(self) -> Scene { Scene(@travelers, @letters, @printed) }
 
 pub fn Draft.who_is_on(self, mark: Place) -> Int? {

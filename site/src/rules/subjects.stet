@@ -22,6 +22,7 @@ const vehicles: Str = embed "words/vehicles.txt"
 const weather: Str = embed "words/weather.txt"
 
 // `wish` finishes the sentence "I'm waiting for…", and `label` is short enough for a sign.
+// A charter's link knows a subject by its row, so the rows mustn't be moved.
 pub table Subject | wish: Str              | label: Str    | file: Str {
   animal          | "an animal"            | "animal"      | animals
   bird            | "a bird"               | "bird"        | birds
