@@ -1,4 +1,5 @@
 import widgets/tooltips { Tooltips }
+import ./address
 import ./keys
 import ./play
 import ./progress
@@ -11,7 +12,7 @@ import ./views/board { Board }
 import ./views/carousel { Carousel }
 import ./views/controls { Controls, SoundButton }
 import ./views/farewell { Farewell }
-import ./views/header { Header }
+import ./views/header { BackToTheNight, Header }
 import ./views/help { Basics, HelpButton }
 import ./views/keypad { Keypad }
 import ./views/word_list { WordList }
@@ -36,22 +37,37 @@ with sound.Bells = sound.BrowserBells {}
 view Page() {
   <div id="terminal" class="dark" tabindex="-1" on.keydown={keys.press(event)}>
     <Header/>
-    <main class="hall" key={play.flight.index()}>
-      <Carousel/>
-      <div class="desk">
-        <Announcement/>
-        <Board/>
-        if play.game.is_won() {
-          <Farewell/>
-        } else {
-          <Controls/>
-          <WordList/>
-          if play.flight == first_flight { <Basics/> }
-        }
-        <footer class="row"><HelpButton/><SoundButton/></footer>
-      </div>
-    </main>
-    if not play.game.is_won() { <Keypad/> }
+    match address.screen {
+      :night | :charter => <Playing/>
+      :damaged_link => <DamagedLink/>
+    }
     <Tooltips/>
   </div>
+}
+
+view Playing() {
+  <main class="hall" key={play.trip}>
+    <Carousel/>
+    <div class="desk">
+      <Announcement/>
+      <Board/>
+      if play.game.is_won() {
+        <Farewell/>
+      } else {
+        <Controls/>
+        <WordList/>
+        if play.trip == :nightly(first_flight) { <Basics/> }
+      }
+      <footer class="row"><HelpButton/><SoundButton/></footer>
+    </div>
+  </main>
+  if not play.game.is_won() { <Keypad/> }
+}
+
+view DamagedLink() {
+  <main class="flow narrow">
+    <h2>"This link is damaged."</h2>
+    <p class="muted">"Part of it may have been lost on the way. Ask whoever made it to send it again."</p>
+    <div class="row"><BackToTheNight/></div>
+  </main>
 }

@@ -1,5 +1,6 @@
 // What the keys of a real keyboard do.
 import widgets/shortcuts { Command }
+import ./address
 import ./play
 import ./rules/belt { letter_of }
 
@@ -27,6 +28,7 @@ pub const commands: List<Command<KeyAction>> = [
 var listener = shortcuts.Listener()
 
 pub fn press(event: KeyEvent) {
+  if address.screen == :damaged_link { return }
   if event.key == "Enter" and is_on_a_control() { return }
 
   if @listener.press(event, commands) is some(wanted) {

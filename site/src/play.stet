@@ -1,13 +1,16 @@
 // The game that's on the screen, and everything that the player can do to it.
 import router
 import extra/undo { History }
+import ./address
 import ./progress
 import ./rules/belt { Belt, Letter, Place, blank_belt }
+import ./rules/charter { Charter }
 import ./rules/cursor { Cursor }
-import ./rules/flights { Flight, FlightNumber, Night, first_flight }
+import ./rules/flights { Flight, first_flight }
 import ./rules/game { Game }
 import ./rules/retracing { Direction, retrace }
 import ./rules/running
+import ./rules/saved { CharterKey, Trip }
 import ./sound
 
 // What has just happened that the player should be told about.
@@ -15,8 +18,15 @@ pub type News = nothing | ran(left: List<Int>) | hinted(Place) | came_back(List<
 
 const milliseconds_a_step = 260.0
 
-pub var flight = flight_in_address() else progress.latest_flight() else first_flight
-pub var game = progress.resume(@flight, @flight.puzzle())
+// While a charter is open, `flight` is the nightly one to go back to.
+pub var flight = address.flight() else progress.latest_flight() else first_flight
+pub var charter = address.charter
+pub live trip: Trip = match @charter {
+  some(linked) => :charter(CharterKey { code: linked.code })
+  none => :nightly(@flight)
+}
+
+pub var game = saved_game()
 pub var cursor = Cursor.at_first_unsatisfied(@game.scene())
 pub var news = News.nothing
 var history = History<Belt>.new()
@@ -32,37 +42,43 @@ pub live can_undo = retrace(@history, @game, :back) is not none
 pub live can_redo = retrace(@history, @game, :forward) is not none
 pub live traveler = @cursor.traveler(@scene)
 
-fn flight_in_address() -> Flight? {
-  night = try Night.of(try router.query("night")?.to_int())
-  number = try FlightNumber.of(try router.query("flight")?.to_int())
-  Flight { night, number }
-}
+task follow_address {
+  restart on router.url
 
-task show_flight_in_address {
-  restart on @flight
-
-  router.replace("?night={@flight.night}&flight={@flight.number}")
+  board(address.flight() else @flight, address.charter)
+  match address.screen {
+    :night => router.replace(address.of_flight(@flight))
+    :charter => {}
+    :damaged_link => stop_run()
+  }
 }
 
 pub fn open(chosen: Flight) {
-  if chosen == @flight { return }
-  @flight = chosen
-  begin(progress.resume(chosen, chosen.puzzle()))
+  board(chosen, none)
+  router.replace(address.of_flight(chosen))
 }
+
+fn board(nightly: Flight, linked: Charter?) {
+  if nightly == @flight and linked == @charter { return }
+  @flight = nightly
+  @charter = linked
+  begin(saved_game())
+}
+
+fn saved_game() -> Game { progress.resume(@trip, @charter?.puzzle else @flight.puzzle()) }
 
 pub fn start_over() {
   fresh = Game(@game.puzzle)
-  if progress.save(@flight, fresh) { begin(fresh) }
+  if progress.save(@trip, fresh) { begin(fresh) }
 }
 
 pub fn follow_other_tab() {
-  theirs = progress.resume(@flight, @game.puzzle)
+  theirs = progress.resume(@trip, @game.puzzle)
   if theirs != @game { begin(theirs) }
 }
 
 fn begin(take fresh: Game) {
-  run_belt.stop()
-  @moved = none
+  stop_run()
   @game = fresh
   @cursor = Cursor {}
   @news = :nothing
@@ -130,7 +146,7 @@ fn set_letters(letters: Belt) -> ignorable Bool {
 // Saves a move, and then shows it. If another tab got there first, the move was made on a game that
 // has gone, so this shows that tab's game instead, and returns false.
 fn advance(take next: Game, other_news: News) -> ignorable Bool {
-  if not progress.save(@flight, next) { return false }
+  if not progress.save(@trip, next) { return false }
   returned = @game.gone_home().filter(who => not next.is_home[who])
   @news = if returned.is_empty() { other_news } else { :came_back(returned) }
   @game = next
@@ -148,6 +164,11 @@ pub action run_belt() {
 pub fn skip_run() {
   run_belt.stop()
   finish_run()
+}
+
+fn stop_run() {
+  run_belt.stop()
+  @moved = none
 }
 
 fn move_belt() {

@@ -5,7 +5,7 @@ import ./rules/flights { Flight }
 import ./rules/game { Game }
 import ./rules/progress { Progress, Unsaved, parse_progress }
 import ./rules/puzzle { Puzzle }
-import ./rules/saved { SavedGame }
+import ./rules/saved { SavedGame, Trip }
 
 const storage_key: Str = "progress"
 
@@ -25,21 +25,19 @@ live known = @unsaved?.progress else @stored.value
 
 pub fn latest_flight() -> Flight? { @known.latest }
 
-pub fn resume(flight: Flight, take puzzle: Puzzle) -> Game { @known.game_of(flight).resume(puzzle) }
+pub fn resume(trip: Trip, take puzzle: Puzzle) -> Game { @known.game_of(trip).resume(puzzle) }
 
 pub fn is_cleared(flight: Flight) -> Bool { @known.cleared.has(flight.index()) }
 
 // Returns false, and drops `game`, if another tab has saved this flight since this one last heard.
 // Whatever it hadn't heard of reaches `play.follow_other_tab` during the call.
-pub fn save(flight: Flight, game: Game) -> Bool {
-  last_heard = @known.game_of(flight)
+pub fn save(trip: Trip, game: Game) -> Bool {
+  last_heard = @known.game_of(trip)
   catch_up()
   if @unsaved is some(unsaved) { @stored.set(unsaved.progress) }
   was_up_to_date = @stored.change(it => {
-    if it.game_of(flight) != last_heard { return false }
-    it.latest = flight
-    it.games[flight.index()] = SavedGame.of(game)
-    if game.is_won() and not it.cleared.has(flight.index()) { it.cleared.push(flight.index()) }
+    if it.game_of(trip) != last_heard { return false }
+    it.record(trip, SavedGame.of(game), game.is_won())
     true
   })
 

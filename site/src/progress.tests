@@ -2,6 +2,8 @@ import json
 import random
 import test_tabs { BrowserTab, css, role, wait }
 import ./helpers { open_muted, opening_belt, shown_belt, shown_readings, type_words, verdicts }
+import ./rules/charter { code_of, panda_code }
+import ./rules/draft { panda_draft }
 import ./rules/flights { first_flight }
 
 with test_tabs
@@ -364,4 +366,38 @@ test "a save that's already in someone's browser opens on its own flights" {
   expect shown_belt(tab) == ".EBN.ZRMYEE.X" and verdicts(tab) == ["home", "stuck", "1 word fits"]
   expect tab.texts(css(".suitcase.printed")).join("") == "BNRMYEE"
   expect tab.texts(css(".flight.cleared b")) == ["00:20"]
+}
+
+test "tabs on one charter share its game, and one that's behind drops its move" {
+  (first, second) = (open_muted("/?c={panda_code}"), open_muted("/?c={panda_code}"))
+  type_words(first, "penguin")
+  expect shown_belt(second) == "P.IE.NN.PG..U"
+  first.store(:local, "progress", stored_text(first).replace("P.IE", "PQIE"), is_heard: false)
+  first.press("x")
+  expect shown_belt(first) == "PQIE.NN.PG..U" and first.is_disabled("Undo")
+}
+
+test "a charter that couldn't be saved is at the next move, beside what other tabs have saved" {
+  tab = open_muted("/?c={panda_code}")
+  tab.set_storage_full(true)
+  type_words(tab, "pengui")
+  expect tab.has_text(role(:alert), "couldn't be saved")
+  tab.set_storage_full(false)
+  other_charter = open_muted("/?c={code_of(panda_draft([]))}")
+  other_charter.press("x")
+  type_words(open_muted("/?night=1&flight=2"), "poppy")
+  tab.press("n")
+  for either in [tab, other_charter] { either.reload() }
+  expect shown_readings(tab)[0] == "PENGUIN" and shown_readings(other_charter)[0] == "X......"
+  expect shown_readings(open_muted("/"))[0] == "POPPY"
+}
+
+test "whatever stands in any part of one charter's save, the others' are read" (junk: json.Sample) {
+  charters = `"charters":[[{"code":"77"},{"letters":"ZZ"}],[{"code":"88"},{"letters":"YY"}]],`
+  save = "\{{charters}{three_saves[1..]}"
+  for part in [`"77"`, `{"code":"77"}`, `"ZZ"`, `[{"code":"77"},{"letters":"ZZ"}]`] {
+    after = parse_progress(save.replace(part, junk.tree().json())) else panic("nothing was read")
+    expect_others_in(after)
+    expect after.charters.any((key, game) => key.code == "88" and game.letters == "YY")
+  }
 }

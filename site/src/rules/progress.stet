@@ -1,24 +1,48 @@
 // Every flight's saved game, as one value.
 import json { Json, RawJson }
 import ./belt { all_places, parse_belt }
+import ./charter { open_charter }
 import ./flights { Flight, flight_at }
-import ./saved { SavedGame }
+import ./puzzle { Puzzle }
+import ./saved { CharterKey, SavedGame, Trip }
 
-// Flights are known here by their index. One stays cleared even if it's played again.
+// Nightly flights are known here by their index. One stays cleared even if it's played again.
 pub data Progress {
   latest: Flight? = none,
   games: Map<Int, SavedGame> = Map(),
   cleared: List<Int> = [],
+  charters: Map<CharterKey, SavedGame> = Map(),
 }
 
 pub Progress is Json
 
-pub fn Progress.game_of(self, flight: Flight) -> SavedGame {
-  @games.get(flight.index()) else SavedGame {}
+pub fn Progress.game_of(self, trip: Trip) -> SavedGame {
+  match trip {
+    :nightly(flight) => @games.get(flight.index()) else SavedGame {}
+    :charter(key) => @charters.get(key) else SavedGame {}
+  }
+}
+
+pub fn Progress.record(edit self, trip: Trip, game: SavedGame, is_won: Bool) {
+  claim every other: Trip {
+    @game_of(other) == if other == trip { game } else { (old self).game_of(other) }
+  }
+
+  // A charter marks no nightly flight, and never becomes the one that the bare address opens.
+  claim if trip is :charter(_) { self == Progress { ..old self, charters: @charters } }
+
+  match trip {
+    :nightly(flight) => {
+      @latest = flight
+      @games[flight.index()] = game
+      if is_won and not @cleared.has(flight.index()) { @cleared.push(flight.index()) }
+    }
+    :charter(key) => @charters[key] = game
+  }
 }
 
 // A save whose parts haven't been read yet, so that one can be damaged without the others.
-data Parts is Json { latest: RawJson? = none, games: RawJson? = none, cleared: RawJson? = none }
+data Parts is Json { latest: RawJson? = none, games: RawJson? = none, cleared: RawJson? = none, charters: RawJson? = none }
 
 // Reads a save, leaving out each game or mark that's damaged. Returns none if that's all of it.
 pub fn parse_progress(text: Str) -> Progress? {
@@ -31,16 +55,21 @@ pub fn parse_progress(text: Str) -> Progress? {
 
   for (index, game) in readable_items<(Int, SavedGame)>(parts.games) {
     // A damaged index may name another flight, whose own game is the one with its printed letters.
-    if salvaged.games.has(index) and not is_game_of(index, game) { continue }
+    if salvaged.games.has(index) and not is_game_of(flight_at(index)?.puzzle(), game) { continue }
     salvaged.games[index] = game
+  }
+
+  for (key, game) in readable_items<(CharterKey, SavedGame)>(parts.charters) {
+    if salvaged.charters.has(key) and not is_game_of(open_charter(key.code)?.puzzle, game) { continue }
+    salvaged.charters[key] = game
   }
 
   if salvaged == Progress {} { none } else { salvaged }
 }
 
-fn is_game_of(index: Int, game: SavedGame) -> Bool {
-  flight = flight_at(index) else return false
-  (printed, letters) = (flight.puzzle().printed, parse_belt(game.letters))
+fn is_game_of(puzzle: Puzzle?, game: SavedGame) -> Bool {
+  printed = puzzle?.printed else return false
+  letters = parse_belt(game.letters)
   all_places.all(place => printed[place] is none or printed[place] == letters[place])
 }
 
@@ -66,6 +95,15 @@ pub fn Unsaved.catch_up(edit self, stored: Progress) {
       }
   }
 
+  claim every key: CharterKey {
+    @progress.charters.get(key)
+      == if stored.charters.has(key) and stored.charters.get(key) != old @last_seen.charters.get(key) {
+        stored.charters.get(key)
+      } else {
+        old @progress.charters.get(key)
+      }
+  }
+
   claim every index: Int {
     @progress.cleared.has(index) == (old @progress.cleared.has(index) or stored.cleared.has(index))
   }
@@ -76,6 +114,12 @@ pub fn Unsaved.catch_up(edit self, stored: Progress) {
     if @last_seen.games.get(index) != game { @progress.games[index] = game }
   }
 
+  for key, game in stored.charters {
+    if @last_seen.charters.get(key) != game { @progress.charters[key] = game }
+  }
+
+  // A move on a charter doesn't set the latest flight, so it would save this tab's stale one.
+  if stored.latest != @last_seen.latest { @progress.latest = stored.latest }
   @progress.cleared += stored.cleared.filter(index => not @progress.cleared.has(index))
   @last_seen = stored
 }

@@ -1,9 +1,17 @@
 // A game as it's kept between visits. The puzzle isn't kept, since its flight can build it again.
 import json { Json }
 import ./belt { Place, parse_belt, place_count, spell }
+import ./flights { Flight }
 import ./game { Game }
 import ./puzzle { Puzzle }
 import ./travelers { reads_a_word }
+
+// The flight that a game is saved under.
+pub type Trip = nightly(Flight) | charter(CharterKey)
+
+// As a record, this is saved in a pair with its game, so damage to it costs no other charter.
+pub data CharterKey { code: Text }
+pub CharterKey is Json
 
 pub data SavedGame { letters: Text = "", hints: List<Place> = [], gone_home: List<Int> = [] }
 pub SavedGame is Json

@@ -20,17 +20,17 @@ pub view Announcement() {
 fn headline(news: play.News) -> Text {
   match news {
     :nothing => ""
-    :ran(left) if not left.is_empty() => "{wording.names_of(play.flight, left)} went home. "
+    :ran(left) if not left.is_empty() => "{wording.names_of(left)} went home. "
     :ran(_) if play.game.is_home.has(true) => "Nobody else could read a word. "
     :ran(_) => "Nobody could read a word. "
     :hinted(place) =>
       "Suitcase {place + 1} is {wording.letter_or(play.game.letters[place], "blank")}. "
-    :came_back(returned) => "That brought {wording.names_of(play.flight, returned)} back! "
+    :came_back(returned) => "That brought {wording.names_of(returned)} back! "
   }
 }
 
 fn about_selected() -> Text {
-  name = wording.name(play.flight, play.cursor.who)
+  name = wording.name(play.cursor.who)
   traveler = play.traveler
   reading = traveler.reading(play.game.letters).map(slot => wording.letter_or(slot, "·")).join("")
   match traveler.mood(play.game.letters) {

@@ -14,7 +14,7 @@ pub view Board() {
 }
 
 pub view TravelerCard(who: Int, traveler: Traveler) {
-  live name = wording.name(play.flight, who)
+  live name = wording.name(who)
   live mood = traveler.mood(play.game.letters)
   live is_selected = play.can_edit and who == play.cursor.who
 

@@ -42,7 +42,7 @@ pub view WaitingTraveler(who: Int, traveler: Traveler) {
     <g class="spot" transform="translate({@spot.pair()})">
       <ellipse class="ground" cy="44" rx="30" ry="8"/>
       <g class="walker" class.leftward={@spot.x < 0.0}>
-        <Person looks={wording.person(play.flight, who)} mood={@mood}/>
+        <Person looks={wording.person(who)} mood={@mood}/>
       </g>
       <Bubble says={@says} is_above={@spot.y < 100.0}/>
     </g>

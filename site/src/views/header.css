@@ -37,6 +37,8 @@ h1 :global(svg) { width: 1.2em; height: 1.2em }
   white-space: nowrap;
 }
 
+h2.nights { margin: 0; padding: 0.45rem 0.9rem }
+
 nav { display: flex; gap: 0.25rem }
 
 .flight {
@@ -73,6 +75,7 @@ nav { display: flex; gap: 0.25rem }
   h1 { font-size: clamp(0.75rem, 4.1vw, 1.3rem) }
   .nights button { width: 2rem; min-width: 0; height: 2rem; min-height: 0 }
   nav { width: 100% }
+  nav .way { flex: 1; min-height: 2.25rem }
   .flight { flex: 1; width: auto; min-width: 0; padding: 0.2rem 0 }
   .flight small { font-size: 0.66rem }
 }

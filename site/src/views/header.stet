@@ -1,5 +1,7 @@
 // The terminal's long window, with the sign and the night's flights hung in front of it.
 import icons { Icon }
+import router
+import ../address
 import ../play
 import ../progress
 import ../rules/flights { Flight, Night, flights_of }
@@ -10,26 +12,45 @@ pub view Header() {
     <Sky hour={play.flight.number}/>
     <div class="signs">
       <h1><Icon name={icons.luggage}/>"Every Third Suitcase"</h1>
-      <div class="nights">
-        <NightButton
-          label="Previous night"
-          icon={icons.chevron_left}
-          night={Night.of(play.flight.night - 1)}
-        />
-        <span>"Night {play.flight.night}"</span>
-        <NightButton
-          label="Next night"
-          icon={icons.chevron_right}
-          night={Night.of(play.flight.night + 1)}
-        />
-      </div>
-      <nav aria-label="Tonight's flights">
-        for flight in flights_of(play.flight.night) key flight.number {
-          <FlightButton flight={flight}/>
-        }
-      </nav>
+      match address.screen {
+        :night => <Tonight/>
+        :charter => <Away title="Charter"/>
+        :damaged_link => {}
+      }
     </div>
   </header>
+}
+
+view Tonight() {
+  <div class="nights">
+    <NightButton
+      label="Previous night"
+      icon={icons.chevron_left}
+      night={Night.of(play.flight.night - 1)}
+    />
+    <span>"Night {play.flight.night}"</span>
+    <NightButton
+      label="Next night"
+      icon={icons.chevron_right}
+      night={Night.of(play.flight.night + 1)}
+    />
+  </div>
+  <nav aria-label="Tonight's flights">
+    for flight in flights_of(play.flight.night) key flight.number {
+      <FlightButton flight={flight}/>
+    }
+  </nav>
+}
+
+view Away(title: Str) {
+  <h2 class="nights">{title}</h2>
+  <nav aria-label="Other flights"><BackToTheNight/></nav>
+}
+
+pub view BackToTheNight() {
+  <button class="way" on.click={router.push(address.of_flight(play.flight))}>
+    <Icon name={icons.moon}/>"Back to the night"
+  </button>
 }
 
 view NightButton(label: Str, icon: icons.Drawing, night: Night?) {

@@ -4,7 +4,7 @@ import ./wording
 
 pub view WordList() {
   live choices = play.scene.choices(play.cursor.who)
-  live name = wording.name(play.flight, play.cursor.who)
+  live name = wording.name(play.cursor.who)
 
   <details class="word-list">
     <summary>"Peek at {@name}'s word list"</summary>

@@ -1,6 +1,6 @@
 // Words that several views use.
+import ../play
 import ../rules/belt { Letter }
-import ../rules/flights { Flight }
 import ../rules/travelers { Interval }
 
 const names: List<Text> = [
@@ -9,13 +9,16 @@ const names: List<Text> = [
 ]
 
 // A number that picks a traveler's name and looks, so that each flight brings different people.
-pub fn person(flight: Flight, who: Int) -> Int { flight.index() * 7 + who }
+// On a charter, it goes by their mark.
+pub fn person(who: Int) -> Int {
+  if play.charter is none { play.flight.index() * 7 + who } else { play.scene.travelers[who].start }
+}
 
-pub fn name(flight: Flight, who: Int) -> Text { names[person(flight, who) % names.size] }
+pub fn name(who: Int) -> Text { names[person(who) % names.size] }
 
 // Gives "Ada", "Ada and Bo" or "Ada, Bo and Cleo".
-pub fn names_of(flight: Flight, group: [Int]) -> Text {
-  var listed = group.map(who => name(flight, who))
+pub fn names_of(group: [Int]) -> Text {
+  var listed = group.map(who => name(who))
   last = listed.pop() else return "nobody"
   if listed.is_empty() { last } else { "{listed.join(", ")} and {last}" }
 }

@@ -1,0 +1,69 @@
+import test_tabs { css, open_tab }
+import ./helpers { open_muted, opening_belt, shown_belt, shown_readings, type_words, verdicts }
+import ./rules/charter { code_of, panda_code }
+import ./rules/draft { panda_draft }
+
+with test_tabs
+
+test "a link opens as an unplayed charter, which stays cleared and marks no nightly flight" {
+  tab = open_muted("/?night=1&flight=2")
+  type_words(tab, "poppy")
+  tab.visit("/?c={panda_code}")
+  expect tab.is_visible("Charter") and shown_belt(tab) == "P.......P...."
+  expect tab.texts(css(".board .wish"))
+    == ["a bird", "a tree or flower", "an animal", "a weather word"]
+  expect verdicts(tab) == ["3 words fit", "5 words fit", "6 words fit", "8 words fit"]
+  tab.click("Suitcase 5")
+  tab.click("Hint")
+  expect tab.texts(css(".suitcase.printed")) == ["P", "D", "P"]
+  type_words(tab, " sun penguin aspen panda ")
+  tab.click("Skip ahead")
+  tab.reload()
+  expect tab.is_visible("The charter is cleared") and not tab.is_visible("Next flight")
+  tab.click("Play it again")
+  expect shown_belt(tab) == "P.......P...." and tab.address() == "/?c={panda_code}"
+
+  tab.visit("/")
+  expect tab.address() == "/?night=1&flight=2" and shown_readings(tab)[0] == "POPPY"
+  expect tab.count(css(".flight.cleared")) == 0
+}
+
+test "a link that has two solutions opens, and either clears it" {
+  tab = open_muted("/?c={code_of(panda_draft([]))}")
+  type_words(tab, "penguin aspen {each("panda", "manta")} sun ")
+  tab.click("Skip ahead")
+  expect tab.is_visible("The charter is cleared")
+}
+
+test "each charter has its own game, and Back returns to it from the night" {
+  tab = open_muted("/?c={panda_code}")
+  type_words(tab, "penguin")
+  tab.visit("/?c={code_of(panda_draft([9]))}")
+  expect shown_belt(tab) == "........P...."
+  type_words(tab, "x")
+  tab.visit("/?c={panda_code}")
+  expect tab.has_text(css(".board .selected"), "a tree or flower")
+  tab.click("Back to the night")
+  expect shown_belt(tab) == opening_belt and tab.address() == "/?night=1&flight=1"
+  tab.back()
+  expect shown_belt(tab) == "P.IE.NN.PG..U" and tab.is_visible("Charter")
+}
+
+test "a damaged link says so, saves nothing and offers the way back" {
+  tab = open_tab(
+    each(
+      "/?c={panda_code[..panda_code.size - 1]}",
+      "/?c={panda_code[..10]}02{panda_code[12..]}",  // That's X on suitcase 5.
+      "/?c=",
+      "/?c",
+      "/?c=%ff%",
+      "/?night=1&flight=1&c=7",
+    )
+  )
+
+  type_words(tab, "breeze ")
+  expect tab.is_visible("This link is damaged.") and tab.count(css(".suitcase")) == 0
+  expect tab.stored_keys(:local) == []
+  tab.click("Back to the night")
+  expect shown_belt(tab) == opening_belt
+}
