@@ -55,7 +55,7 @@ view Playing() {
         <Farewell/>
       } else {
         <Controls/>
-        <WordList/>
+        <WordList who={play.cursor.who}/>
         if play.trip == :nightly(first_flight) { <Basics/> }
       }
       <footer class="row"><HelpButton/><SoundButton/></footer>
@@ -67,7 +67,9 @@ view Playing() {
 view DamagedLink() {
   <main class="flow narrow">
     <h2>"This link is damaged."</h2>
-    <p class="muted">"Part of it may have been lost on the way. Ask whoever made it to send it again."</p>
+    <p class="muted">
+      "Part of it may have been lost on the way. Ask whoever made it to send it again."
+    </p>
     <div class="row"><BackToTheNight/></div>
   </main>
 }

@@ -1,7 +1,7 @@
 // What the keys of a real keyboard do.
 import widgets/shortcuts { Command }
 import ./address
-import ./play
+import ./hall
 import ./rules/belt { letter_of }
 
 pub type KeyAction =
@@ -34,7 +34,7 @@ pub fn press(event: KeyEvent) {
   if @listener.press(event, commands) is some(wanted) {
     perform(wanted)
   } else if letter_of(event.key) is some(letter) and not (event.ctrl or event.meta or event.alt) {
-    play.type_letter(letter)
+    hall.type_letter(letter)
   } else {
     return
   }
@@ -45,7 +45,7 @@ pub fn press(event: KeyEvent) {
 // This stops Enter from pressing whichever button was last clicked. On a cleared flight, the focus
 // belongs to "Next flight".
 pub fn focus_the_game() {
-  if not play.game.is_won() { Window.focus("terminal") }
+  if not hall.is_won { Window.focus("terminal") }
 }
 
 // Enter belongs to any control that Tab can reach, for as long as that has the focus.
@@ -55,13 +55,13 @@ fn is_on_a_control() -> Bool {
 
 fn perform(wanted: KeyAction) {
   match wanted {
-    :back => play.step_cursor(-1)
-    :forward => play.step_cursor(1)
-    :previous_traveler => play.turn_cursor(-1)
-    :next_traveler => play.turn_cursor(1)
-    :erase => play.backspace()
-    :go_on => play.go_on()
-    :undo => play.take_back()
-    :redo => play.put_back()
+    :back => hall.step_cursor(-1)
+    :forward => hall.step_cursor(1)
+    :previous_traveler => hall.turn_cursor(-1)
+    :next_traveler => hall.turn_cursor(1)
+    :erase => hall.backspace()
+    :go_on => hall.go_on()
+    :undo => hall.take_back()
+    :redo => hall.put_back()
   }
 }

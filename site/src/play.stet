@@ -21,6 +21,7 @@ const milliseconds_a_step = 260.0
 // While a charter is open, `flight` is the nightly one to go back to.
 pub var flight = address.flight() else progress.latest_flight() else first_flight
 pub var charter = address.charter
+
 pub live trip: Trip = match @charter {
   some(linked) => :charter(CharterKey { code: linked.code })
   none => :nightly(@flight)
@@ -65,7 +66,9 @@ fn board(nightly: Flight, linked: Charter?) {
   begin(saved_game())
 }
 
-fn saved_game() -> Game { progress.resume(@trip, @charter?.puzzle else @flight.puzzle()) }
+fn saved_game() -> Game {
+  progress.resume(@trip, @charter?.puzzle else @flight.puzzle())
+}
 
 pub fn start_over() {
   fresh = Game(@game.puzzle)

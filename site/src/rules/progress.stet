@@ -42,7 +42,12 @@ pub fn Progress.record(edit self, trip: Trip, game: SavedGame, is_won: Bool) {
 }
 
 // A save whose parts haven't been read yet, so that one can be damaged without the others.
-data Parts is Json { latest: RawJson? = none, games: RawJson? = none, cleared: RawJson? = none, charters: RawJson? = none }
+data Parts is Json {
+  latest: RawJson? = none,
+  games: RawJson? = none,
+  cleared: RawJson? = none,
+  charters: RawJson? = none,
+}
 
 // Reads a save, leaving out each game or mark that's damaged. Returns none if that's all of it.
 pub fn parse_progress(text: Str) -> Progress? {
@@ -60,7 +65,10 @@ pub fn parse_progress(text: Str) -> Progress? {
   }
 
   for (key, game) in readable_items<(CharterKey, SavedGame)>(parts.charters) {
-    if salvaged.charters.has(key) and not is_game_of(open_charter(key.code)?.puzzle, game) { continue }
+    if salvaged.charters.has(key) and not is_game_of(open_charter(key.code)?.puzzle, game) {
+      continue
+    }
+
     salvaged.charters[key] = game
   }
 
@@ -97,11 +105,12 @@ pub fn Unsaved.catch_up(edit self, stored: Progress) {
 
   claim every key: CharterKey {
     @progress.charters.get(key)
-      == if stored.charters.has(key) and stored.charters.get(key) != old @last_seen.charters.get(key) {
-        stored.charters.get(key)
-      } else {
-        old @progress.charters.get(key)
-      }
+      == if stored.charters.has(key)
+          and stored.charters.get(key) != old @last_seen.charters.get(key) {
+            stored.charters.get(key)
+          } else {
+            old @progress.charters.get(key)
+          }
   }
 
   claim every index: Int {

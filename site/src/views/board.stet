@@ -1,13 +1,13 @@
 // The list of travelers, with what each one reads laid out in a straight line.
 import icons { Icon }
-import ../play
+import ../hall
 import ../rules/cursor { Cursor }
 import ../rules/travelers { Traveler }
 import ./wording
 
 pub view Board() {
   <ol class="board" aria-label="Travelers">
-    for who, traveler in play.game.puzzle.travelers key who {
+    for who, traveler in hall.scene.travelers key who {
       <li><TravelerCard who={who} traveler={traveler}/></li>
     }
   </ol>
@@ -15,11 +15,11 @@ pub view Board() {
 
 pub view TravelerCard(who: Int, traveler: Traveler) {
   live name = wording.name(who)
-  live mood = traveler.mood(play.game.letters)
-  live is_selected = play.can_edit and who == play.cursor.who
+  live mood = traveler.mood(hall.scene.letters)
+  live is_selected = hall.is_selected(who)
 
   <div class="traveler who-{who} {@mood.name}" class.selected={@is_selected}>
-    <button class="about plain" aria-pressed={@is_selected} on.click={play.select(who)}>
+    <button class="about plain" aria-pressed={@is_selected} on.click={hall.select(who)}>
       <strong class="wish">{traveler.subject.wish}</strong>
       <small class="habit">
         "{@name} · every {wording.ordinal(traveler.interval)} from {traveler.start + 1}"
@@ -32,9 +32,9 @@ pub view TravelerCard(who: Int, traveler: Traveler) {
     </div>
     <span class="verdict">
       match @mood {
-        :waiting => <Prospects count={traveler.fitting_words(play.game.letters).size}/>
+        :waiting => <Prospects count={traveler.fitting_words(hall.scene.letters).size}/>
         :stuck => { <Icon name={icons.circle_x}/> "stuck" }
-        :satisfied if play.game.is_home[who] => { <Icon name={icons.house}/> "home" }
+        :satisfied if hall.is_home(who) => { <Icon name={icons.house}/> "home" }
         :satisfied => { <Icon name={icons.check}/> "ready" }
       }
     </span>
@@ -47,17 +47,17 @@ view Prospects(count: Int) {
 }
 
 view Cell(at: Cursor, place: Int, reader: Str) {
-  live letter = play.game.letters[place]
+  live letter = hall.scene.letters[place]
 
   <button
     class="cell plain"
-    class.printed={play.game.printed[place] is not none}
-    class.linked={play.can_edit and place == play.cursor.place(play.scene)}
-    class.current={play.can_edit and at == play.cursor}
+    class.printed={hall.scene.printed[place] is not none}
+    class.linked={hall.place == place}
+    class.current={hall.can_edit and hall.cursor == at}
     data-place={place + 1}
     aria-label="{reader}'s letter {at.position + 1}, on suitcase {place + 1}: {wording.letter_or(@letter, "blank")}"
     tabindex="-1"
-    on.click={play.select(at.who, position: at.position)}
+    on.click={hall.select(at.who, position: at.position)}
   >
     {wording.letter_or(@letter, "")}
   </button>

@@ -1,4 +1,5 @@
 // The baggage hall from above: the belt, the island inside it and the travelers round it.
+import ../hall
 import ../play
 import ../rules/belt { all_places, place_count }
 import ./figure { WaitingTraveler }
@@ -11,7 +12,7 @@ const slats_per_place = 4
 pub view Carousel() {
   <svg
     id="carousel"
-    class="carousel who-{play.cursor.who}"
+    class="carousel who-{hall.cursor?.who else 0}"
     viewBox="-425 -440 850 880"
     role="group"
     aria-label="The baggage carousel"
@@ -31,7 +32,7 @@ pub view Carousel() {
     <circle class="rim" r="174"/>
     <Island/>
     for place in all_places { <Suitcase place={place}/> }
-    for who, traveler in play.game.puzzle.travelers key who {
+    for who, traveler in hall.scene.travelers key who {
       <WaitingTraveler who={who} traveler={traveler}/>
     }
   </svg>

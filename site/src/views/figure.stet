@@ -1,4 +1,5 @@
 // A traveler who stands at their starting place, with a speech bubble.
+import ../hall
 import ../play
 import ../rules/belt { spell }
 import ../rules/running
@@ -13,26 +14,26 @@ pub view WaitingTraveler(who: Int, traveler: Traveler) {
 
   // While the belt runs, a traveler makes up their mind only once their last suitcase has gone by.
   live is_counting =
-    not play.game.is_home[who] and play.step is some(step) and step <= running.last_step(traveler)
-  live mood = if @is_counting { Mood.waiting } else { traveler.mood(play.game.letters) }
-  live has_left = play.game.is_home[who] or (play.is_running and @mood == :satisfied)
+    not hall.is_home(who) and play.step is some(step) and step <= running.last_step(traveler)
+  live mood = if @is_counting { Mood.waiting } else { traveler.mood(hall.scene.letters) }
+  live has_left = hall.is_home(who) or (play.is_running and @mood == :satisfied)
   live says: Text = match @mood {
     :waiting if @is_counting =>
-      spell(running.noticed(traveler, play.game.letters, play.step else 0))
+      spell(running.noticed(traveler, hall.scene.letters, play.step else 0))
     :waiting => "{traveler.subject.label}?"
     :stuck => "stuck!"
-    :satisfied => spell(traveler.reading(play.game.letters))
+    :satisfied => spell(traveler.reading(hall.scene.letters))
   }
 
   // The list of travelers says all of this in words.
   <g
     class="figure who-{who} {@mood.name}"
-    class.selected={play.can_edit and who == play.cursor.who}
+    class.selected={hall.is_selected(who)}
     class.counting={@is_counting}
     class.gone={@has_left}
     role="presentation"
     aria-hidden="true"
-    on.click={play.select(who)}
+    on.click={hall.select(who)}
   >
     <path
       class="mark"

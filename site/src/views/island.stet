@@ -1,4 +1,5 @@
 // The middle of the carousel, which numbers the places and draws each traveler's hops among them.
+import ../hall
 import ../play
 import ../rules/belt { Place, all_places }
 import ../rules/travelers { Interval }
@@ -10,7 +11,7 @@ const number_radius = 148.0
 pub view Island() {
   <g aria-hidden="true">
     <circle class="island" r="168"/>
-    for who, traveler in play.game.puzzle.travelers key who {
+    for who, traveler in hall.scene.travelers key who {
       <g class="route who-{who}">
         for position, from in traveler.route()[..traveler.length - 1] key position {
           <Hop
@@ -24,17 +25,17 @@ pub view Island() {
     for place in all_places {
       <g
         class="place"
-        class.noticed={play.can_edit and play.traveler.route().has(place)}
-        class.start={play.can_edit and place == play.traveler.start}
+        class.noticed={hall.is_on_route(place)}
+        class.start={hall.traveler?.start == place}
         transform="translate({ring.point(F64(place), number_radius).pair()})"
       >
         <circle r="15"/>
         <text>{place + 1}</text>
       </g>
     }
-    if play.can_edit {
+    if hall.traveler is some(selected) {
       <text class="caption" y="-34">"every"</text>
-      <text class="interval">{wording.ordinal(play.traveler.interval)}</text>
+      <text class="interval">{wording.ordinal(selected.interval)}</text>
       <text class="caption" y="32">"suitcase"</text>
     }
   </g>
@@ -44,8 +45,8 @@ pub view Island() {
 // leaves them all lit.
 fn is_lit(who: Int, ending_step: Int) -> Bool {
   match play.step {
-    some(step) => ending_step <= step and not play.game.is_home[who]
-    none => who == play.cursor.who or play.game.is_won()
+    some(step) => ending_step <= step and not hall.is_home(who)
+    none => hall.cursor?.who == who or hall.is_won
   }
 }
 

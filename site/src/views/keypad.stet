@@ -1,20 +1,22 @@
 // Letters to tap, for a screen with no keyboard. The word that they go into stays just above them.
 import icons { Icon }
-import ../play
+import ../hall
 import ../rules/belt { Letter }
 import ./board { TravelerCard }
 
 pub view Keypad() {
   <div class="keypad" role="group" aria-label="Keypad">
-    <TravelerCard who={play.cursor.who} traveler={play.traveler}/>
+    if hall.cursor is some(cursor) {
+      <TravelerCard who={cursor.who} traveler={cursor.traveler(hall.scene)}/>
+    }
     <div class="keys"><LetterKeys letters="QWERTYUIOP"/></div>
     <div class="keys middle"><LetterKeys letters="ASDFGHJKL"/></div>
     <div class="keys">
-      <button class="broad" class.primary={play.game.is_ready()} on.click={play.go_on()}>
-        if play.game.is_ready() { "Run" } else { "Next" }
+      <button class="broad" class.primary={hall.is_ready} on.click={hall.go_on()}>
+        if hall.is_ready { "Run" } else { "Next" }
       </button>
       <LetterKeys letters="ZXCVBNM"/>
-      <button class="broad" aria-label="Erase" on.click={play.backspace()}>
+      <button class="broad" aria-label="Erase" on.click={hall.backspace()}>
         <Icon name={icons.delete}/>
       </button>
     </div>
@@ -23,6 +25,6 @@ pub view Keypad() {
 
 view LetterKeys(letters: Str) {
   for letter in letters.bytes {
-    <button on.click={play.type_letter(Letter(letter))}>"{Char(letter)}"</button>
+    <button on.click={hall.type_letter(Letter(letter))}>"{Char(letter)}"</button>
   }
 }

@@ -1,3 +1,4 @@
+import ../hall
 import ../play
 import ../rules/belt { Place }
 import ./ring
@@ -6,24 +7,24 @@ import ./wording
 const belt_radius = 221.0
 
 pub view Suitcase(place: Place) {
-  live letter = play.game.letters[place]
-  live is_printed = play.game.printed[place] is not none
+  live letter = hall.scene.letters[place]
+  live is_printed = hall.scene.printed[place] is not none
   live watcher = play.game.puzzle.everyone().first_where(who => play.watched_by(who) == place)
   live angle = ring.degrees(F64(place) - (play.moved else 0.0))
 
   <g
-    class="suitcase leather-{place % 5} who-{@watcher else play.cursor.who}"
+    class="suitcase leather-{place % 5} who-{@watcher else hall.cursor?.who else 0}"
     class.watched={@watcher is not none}
     class.printed={@is_printed}
-    class.noticed={play.can_edit and play.traveler.route().has(place)}
-    class.current={play.can_edit and place == play.cursor.place(play.scene)}
+    class.noticed={hall.is_on_route(place)}
+    class.current={hall.place == place}
     transform="rotate({@angle.to_fixed(2)}) translate(0 {-belt_radius})"
     role="button"
     aria-label="Suitcase {place + 1}"
     aria-description={wording.letter_or(@letter, "blank")}
     tabindex="-1"
-    on.click={play.pick_suitcase(place)}
-    on.keydown.space.prevent={play.pick_suitcase(place)}
+    on.click={hall.pick_suitcase(place)}
+    on.keydown.space.prevent={hall.pick_suitcase(place)}
   >
     <rect class="glow" x="-46" y="-38" width="92" height="76" rx="15"/>
     <path class="handle" d="M -13 -30 v -12 h 26 v 12"/>
@@ -48,7 +49,7 @@ table trim(style: Int) -> Str {
 
 // A suitcase has a sticker in the color of each traveler who reads it.
 view Stickers(place: Place) {
-  live readers = play.scene.readers_of(place)
+  live readers = hall.scene.readers_of(place)
 
   for index, who in @readers key who {
     <circle

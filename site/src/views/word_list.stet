@@ -1,10 +1,10 @@
 // The selected traveler's words. It gives a lot away, so it stays shut until the player opens it.
-import ../play
+import ../hall
 import ./wording
 
-pub view WordList() {
-  live choices = play.scene.choices(play.cursor.who)
-  live name = wording.name(play.cursor.who)
+pub view WordList(who: Int) {
+  live choices = hall.scene.choices(who)
+  live name = wording.name(who)
 
   <details class="word-list">
     <summary>"Peek at {@name}'s word list"</summary>
@@ -29,7 +29,7 @@ view Group(kind: Literal, title: Str, words: [Text]) {
   <h2>{title}</h2>
   <div class="words {kind}">
     for word in words {
-      <button class="small" disabled={not play.can_edit} on.click={play.write_word(word)}>
+      <button class="small" disabled={not hall.can_edit} on.click={hall.write_word(word)}>
         {word}
       </button>
     }
