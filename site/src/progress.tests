@@ -401,3 +401,20 @@ test "whatever stands in any part of one charter's save, the others' are read" (
     expect after.charters.any((key, game) => key.code == "88" and game.letters == "YY")
   }
 }
+
+test "a damaged draft is left out, and costs no flight its game" {
+  var whole = json.decode<Progress>(three_saves)
+  whole.draft = panda_draft([])
+  expect parse_progress(json.encode(whole)) == whole
+  for (part, junk) in [
+    (`"start":7`, `"start":8`),
+    (`"start":7`, `"start":13`),
+    (`"bird"`, `"dragon"`),
+    (`"printed":[null`, `"printed":[90`),
+    (`"letters":[80,`, `"letters":[`),
+    (`"letters":[80,`, `"letters":[7,`),
+  ] {
+    expect parse_progress(json.encode(whole).replace(part, junk))
+      == Progress { ..whole, draft: none }
+  }
+}

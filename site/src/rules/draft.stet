@@ -1,4 +1,5 @@
 // A flight that's being made.
+import json { Json }
 import ./belt { Belt, Place, all_places, blank_belt, place_count }
 import ./scene { Scene }
 import ./travelers { Traveler }
@@ -18,6 +19,9 @@ pub type Draft {
   claim every place in 0..place_count {
     @printed[place] is none or @printed[place] == @letters[place]
   }
+
+// A saved draft that breaks those claims can't be read.
+pub Draft is Json
 
 pub fn Draft.new() -> Draft {
   Draft { travelers: [], letters: blank_belt, printed: blank_belt }

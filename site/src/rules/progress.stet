@@ -1,7 +1,8 @@
-// Every flight's saved game, as one value.
+// Every flight's saved game, and the draft, as one value.
 import json { Json, RawJson }
 import ./belt { all_places, parse_belt }
 import ./charter { open_charter }
+import ./draft { Draft }
 import ./flights { Flight, flight_at }
 import ./puzzle { Puzzle }
 import ./saved { CharterKey, SavedGame, Trip }
@@ -12,6 +13,7 @@ pub data Progress {
   games: Map<Int, SavedGame> = Map(),
   cleared: List<Int> = [],
   charters: Map<CharterKey, SavedGame> = Map(),
+  draft: Draft? = none,
 }
 
 pub Progress is Json
@@ -27,6 +29,8 @@ pub fn Progress.record(edit self, trip: Trip, game: SavedGame, is_won: Bool) {
   claim every other: Trip {
     @game_of(other) == if other == trip { game } else { (old self).game_of(other) }
   }
+
+  claim @draft == old @draft
 
   // A charter marks no nightly flight, and never becomes the one that the bare address opens.
   claim if trip is :charter(_) { self == Progress { ..old self, charters: @charters } }
@@ -47,6 +51,7 @@ data Parts is Json {
   games: RawJson? = none,
   cleared: RawJson? = none,
   charters: RawJson? = none,
+  draft: RawJson? = none,
 }
 
 // Reads a save, leaving out each game or mark that's damaged. Returns none if that's all of it.
@@ -56,6 +61,7 @@ pub fn parse_progress(text: Str) -> Progress? {
   var salvaged = Progress {
     latest: readable<Flight>(parts.latest),
     cleared: readable_items<Int>(parts.cleared),
+    draft: readable<Draft>(parts.draft),
   }
 
   for (index, game) in readable_items<(Int, SavedGame)>(parts.games) {
@@ -113,6 +119,13 @@ pub fn Unsaved.catch_up(edit self, stored: Progress) {
           }
   }
 
+  claim @progress.draft
+    == if stored.draft is not none and stored.draft != old @last_seen.draft {
+      stored.draft
+    } else {
+      old @progress.draft
+    }
+
   claim every index: Int {
     @progress.cleared.has(index) == (old @progress.cleared.has(index) or stored.cleared.has(index))
   }
@@ -127,7 +140,11 @@ pub fn Unsaved.catch_up(edit self, stored: Progress) {
     if @last_seen.charters.get(key) != game { @progress.charters[key] = game }
   }
 
-  // A move on a charter doesn't set the latest flight, so it would save this tab's stale one.
+  if stored.draft is not none and stored.draft != @last_seen.draft {
+    @progress.draft = stored.draft
+  }
+
+  // Only a nightly move sets the latest flight, so any other would save this tab's stale one.
   if stored.latest != @last_seen.latest { @progress.latest = stored.latest }
   @progress.cleared += stored.cleared.filter(index => not @progress.cleared.has(index))
   @last_seen = stored

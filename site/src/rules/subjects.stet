@@ -3,6 +3,7 @@
 // Each file in words/ has two paragraphs. Puzzles are built from the first, which has words that
 // most people know. The second has rarer ones, which a traveler accepts just the same. Together
 // they're the original words, which decide every flight's puzzle, so those files mustn't change.
+import json { Json }
 
 const animals: Str = embed "words/animals.txt"
 const birds: Str = embed "words/birds.txt"
@@ -41,6 +42,8 @@ pub table Subject | wish: Str              | label: Str    | file: Str {
   vehicle         | "a vehicle"            | "vehicle"     | vehicles
   weather         | "a weather word"       | "weather"     | weather
 }
+
+pub Subject is Json
 
 // New words go here. Travelers accept them like any others, and they can't change a puzzle.
 table added_to(subject: Subject) -> Str {

@@ -1,4 +1,5 @@
 // What a traveler reads, and what they make of it.
+import json { Json }
 import ./belt { Belt, Letter, Place, place_after, place_count }
 import ./subjects { Subject }
 
@@ -6,6 +7,7 @@ pub type Interval = Int where 2 <= it <= 4
 pub type WordLength = Int where 3 <= it <= 7
 
 pub data Traveler { start: Place, interval: Interval, length: WordLength, subject: Subject }
+pub Traveler is Json
 
 pub type Mood = waiting | stuck | satisfied
 
