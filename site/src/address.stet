@@ -3,7 +3,7 @@ import router
 import ./rules/charter { Charter, open_charter }
 import ./rules/flights { Flight, FlightNumber, Night }
 
-pub type Screen = night | charter | damaged_link
+pub type Screen = night | charter | damaged_link | draft
 
 pub live charter: Charter? = if router.query("c") is some(code) { open_charter(code) } else { none }
 
@@ -11,6 +11,8 @@ pub live screen: Screen = if @charter is not none {
   :charter
 } else if router.query("c") is not none {
   :damaged_link
+} else if router.query("make") is not none {
+  :draft
 } else {
   :night
 }
@@ -22,3 +24,5 @@ pub fn flight() -> Flight? {
 }
 
 pub fn of_flight(chosen: Flight) -> Href { "?night={chosen.night}&flight={chosen.number}" }
+
+pub fn open_draft() { router.push("?make") }

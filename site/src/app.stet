@@ -1,6 +1,7 @@
 import widgets/tooltips { Tooltips }
 import ./address
 import ./keys
+import ./making
 import ./play
 import ./progress
 import ./rules/flights { first_flight }
@@ -11,6 +12,7 @@ import ./views/announcement { Announcement }
 import ./views/board { Board }
 import ./views/carousel { Carousel }
 import ./views/controls { Controls, SoundButton }
+import ./views/draft_controls { DraftControls }
 import ./views/farewell { Farewell }
 import ./views/header { BackToTheNight, Header }
 import ./views/help { Basics, HelpButton }
@@ -39,6 +41,7 @@ view Page() {
     <Header/>
     match address.screen {
       :night | :charter => <Playing/>
+      :draft => <Making/>
       :damaged_link => <DamagedLink/>
     }
     <Tooltips/>
@@ -62,6 +65,20 @@ view Playing() {
     </div>
   </main>
   if not play.game.is_won() { <Keypad/> }
+}
+
+view Making() {
+  <main class="hall">
+    <Carousel/>
+    <div class="desk">
+      <Announcement/>
+      <DraftControls/>
+      <Board/>
+      if making.cursor is some(cursor) { <WordList who={cursor.who}/> }
+      <footer class="row"><HelpButton/></footer>
+    </div>
+  </main>
+  <Keypad/>
 }
 
 view DamagedLink() {

@@ -1,20 +1,30 @@
-// The belt that's on the screen, as the keys and the views see it.
-import ./play
+// The belt that's on the screen, as the keys and the views see it. It's the draft's or the game's.
+import ./address
+import ./play  // This comes before making, so that the save is read before a game needs it.
+import ./making
 import ./rules/belt { Letter, Place }
 import ./rules/cursor { Cursor }
 
-pub live scene = play.scene
-pub live can_edit = play.can_edit
-pub live cursor: Cursor? = play.cursor
+pub live is_making = address.screen == :draft
+pub live scene = if @is_making { making.scene } else { play.scene }
+pub live can_edit = @is_making or play.can_edit
+pub live cursor: Cursor? = if @is_making { making.cursor } else { play.cursor }
 
 // The traveler and the suitcase that a key would go to, if any.
 pub live traveler = if @can_edit { @cursor?.traveler(@scene) } else { none }
-pub live place: Place? = if @can_edit { play.cursor.place(play.scene) } else { none }
 
-pub live is_ready = play.game.is_ready()
-pub live is_won = play.game.is_won()
+pub live place: Place? = if @is_making {
+  making.place
+} else if @can_edit {
+  play.cursor.place(play.scene)
+} else {
+  none
+}
 
-pub fn is_home(who: Int) -> Bool { play.game.is_home[who] }
+pub live is_ready = not @is_making and play.game.is_ready()
+pub live is_won = not @is_making and play.game.is_won()
+
+pub fn is_home(who: Int) -> Bool { not @is_making and play.game.is_home[who] }
 
 pub fn is_selected(who: Int) -> Bool { @can_edit and @cursor?.who == who }
 
@@ -22,22 +32,46 @@ pub fn is_on_route(suitcase: Place) -> Bool {
   @traveler is some(reader) and reader.route().has(suitcase)
 }
 
-pub fn select(who: Int, position: Int = 0) { play.select(who, position: position) }
+pub fn select(who: Int, position: Int = 0) {
+  if @is_making {
+    making.select(who, position: position)
+  } else {
+    play.select(who, position: position)
+  }
+}
 
-pub fn pick_suitcase(picked: Place) { play.pick_suitcase(picked) }
+pub fn pick_suitcase(picked: Place) {
+  if @is_making { making.pick_suitcase(picked) } else { play.pick_suitcase(picked) }
+}
 
-pub fn step_cursor(steps: Int) { play.step_cursor(steps) }
+pub fn step_cursor(steps: Int) {
+  if @is_making { making.step_cursor(steps) } else { play.step_cursor(steps) }
+}
 
-pub fn turn_cursor(steps: Int) { play.turn_cursor(steps) }
+pub fn turn_cursor(steps: Int) {
+  if @is_making { making.turn_cursor(steps) } else { play.turn_cursor(steps) }
+}
 
-pub fn go_on() { play.go_on() }
+pub fn go_on() {
+  if @is_making { making.go_on() } else { play.go_on() }
+}
 
-pub fn type_letter(letter: Letter) { play.type_letter(letter) }
+pub fn type_letter(letter: Letter) {
+  if @is_making { making.type_letter(letter) } else { play.type_letter(letter) }
+}
 
-pub fn backspace() { play.backspace() }
+pub fn backspace() {
+  if @is_making { making.backspace() } else { play.backspace() }
+}
 
-pub fn write_word(word: Str) { play.write_word(word) }
+pub fn write_word(word: Str) {
+  if @is_making { making.write_word(word) } else { play.write_word(word) }
+}
 
-pub fn take_back() { play.take_back() }
+pub fn take_back() {
+  if @is_making { making.take_back() } else { play.take_back() }
+}
 
-pub fn put_back() { play.put_back() }
+pub fn put_back() {
+  if @is_making { making.put_back() } else { play.put_back() }
+}

@@ -3,7 +3,9 @@
 //   Ada   starts at 3,  every 4th:  3 7 11 2 6 10   BREEZE
 //   Bo    starts at 9,  every 2nd:  9 11 13 2 4     YEMEN
 //   Cleo  starts at 12, every 3rd:  12 2 5 8 11 1   HELMET
+import json
 import test_tabs { BrowserTab, css, open_blank_tab, open_tab }
+import ./rules/draft { Draft }
 
 pub const opening_belt = "..B...RMYEE.."
 pub const solved_belt = "TEBNLZRMYEEHM"
@@ -39,6 +41,25 @@ pub fn type_words(tab: BrowserTab, words: Str) {
   for key in words.chars {
     tab.press(if key == ' ' { "enter" } else { "{key}" })
   }
+}
+
+// Fills in the form as in "a bird, every 3rd, 1, 7".
+pub fn describe_traveler(tab: BrowserTab, fields: Str) {
+  for at, choice in fields.split_text(", ").list() {
+    tab.type(["Subject", "Interval", "Mark", "Length"][at], choice)
+  }
+}
+
+pub fn add_traveler(tab: BrowserTab, fields: Str) {
+  tab.click("Add a traveler")
+  describe_traveler(tab, fields)
+  tab.click("Add")
+}
+
+pub fn open_with_draft(made: Draft) -> BrowserTab {
+  tab = open_muted("/?make")
+  tab.store(:local, "progress", "\{\"draft\":{json.encode(made)}}")
+  tab
 }
 
 // The letters that are drawn on the suitcases, with a dot for each blank.

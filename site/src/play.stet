@@ -18,7 +18,7 @@ pub type News = nothing | ran(left: List<Int>) | hinted(Place) | came_back(List<
 
 const milliseconds_a_step = 260.0
 
-// While a charter is open, `flight` is the nightly one to go back to.
+// While a charter or the draft is open, `flight` is the nightly one to go back to.
 pub var flight = address.flight() else progress.latest_flight() else first_flight
 pub var charter = address.charter
 
@@ -50,7 +50,7 @@ task follow_address {
   match address.screen {
     :night => router.replace(address.of_flight(@flight))
     :charter => {}
-    :damaged_link => stop_run()
+    :damaged_link | :draft => stop_run()
   }
 }
 

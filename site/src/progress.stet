@@ -1,6 +1,7 @@
 // What the browser remembers between visits.
 import storage
 import ./play
+import ./rules/draft { Draft }
 import ./rules/flights { Flight }
 import ./rules/game { Game }
 import ./rules/progress { Progress, Unsaved, parse_progress }
@@ -27,27 +28,49 @@ pub fn latest_flight() -> Flight? { @known.latest }
 
 pub fn resume(trip: Trip, take puzzle: Puzzle) -> Game { @known.game_of(trip).resume(puzzle) }
 
+pub fn saved_draft() -> Draft { @known.draft else Draft() }
+
 pub fn is_cleared(flight: Flight) -> Bool { @known.cleared.has(flight.index()) }
 
 // Returns false, and drops `game`, if another tab has saved this flight since this one last heard.
 // Whatever it hadn't heard of reaches `play.follow_other_tab` during the call.
 pub fn save(trip: Trip, game: Game) -> Bool {
   last_heard = @known.game_of(trip)
-  catch_up()
-  if @unsaved is some(unsaved) { @stored.set(unsaved.progress) }
+  retry_unsaved()
   was_up_to_date = @stored.change(it => {
     if it.game_of(trip) != last_heard { return false }
     it.record(trip, SavedGame.of(game), game.is_won())
     true
   })
 
+  note_any_failure()
+  was_up_to_date
+}
+
+// Returns false, and drops `edited`, if another tab has saved a draft in place of `last_heard`.
+pub fn save_draft(last_heard: Draft, edited: Draft) -> Bool {
+  retry_unsaved()
+  was_up_to_date = @stored.change(it => {
+    if (it.draft else Draft()) != last_heard { return false }
+    it.draft = edited
+    true
+  })
+
+  note_any_failure()
+  was_up_to_date
+}
+
+fn retry_unsaved() {
+  catch_up()
+  if @unsaved is some(unsaved) { @stored.set(unsaved.progress) }
+}
+
+fn note_any_failure() {
   @unsaved = if @stored.has_failed {
     Unsaved { progress: @stored.value, last_seen: in_storage() }
   } else {
     none
   }
-
-  was_up_to_date
 }
 
 fn catch_up() {

@@ -1,9 +1,12 @@
 // One or two sentences on how things stand. Screen readers hear each new one.
 import icons { Icon }
+import ../hall
 import ../play
 import ./wording
 
-live message: Text = if play.is_running {
+live message: Text = if hall.is_making {
+  about_selected()
+} else if play.is_running {
   "The belt is running. Everyone counts the suitcases that pass their mark."
 } else if play.game.is_won() {
   "Everyone has gone home."
@@ -30,14 +33,20 @@ fn headline(news: play.News) -> Text {
 }
 
 fn about_selected() -> Text {
-  name = wording.name(play.cursor.who)
-  traveler = play.traveler
-  reading = traveler.reading(play.game.letters).map(slot => wording.letter_or(slot, "·")).join("")
-  match traveler.mood(play.game.letters) {
+  cursor = hall.cursor else return about_nobody()
+  name = wording.name(cursor.who)
+  traveler = cursor.traveler(hall.scene)
+  reading = traveler.reading(hall.scene.letters).map(slot => wording.letter_or(slot, "·")).join("")
+  match traveler.mood(hall.scene.letters) {
     :waiting => "{name} starts at suitcase {traveler.start + 1} and notices every {wording.ordinal(traveler.interval)} one."
       + " Type {traveler.subject.wish}, in {traveler.length} letters."
     :stuck =>
       "{name} is stuck, since nothing on the {traveler.subject.label} list fits “{reading}”."
     :satisfied => "{name} is happy with {reading}."
   }
+}
+
+fn about_nobody() -> Text {
+  place = hall.place else return "Add a traveler, and type their word."
+  "Nobody reads suitcase {place + 1} yet."
 }

@@ -1,4 +1,5 @@
 import icons { Icon }
+import ../hall
 import ../keys
 import ../play
 import ../sound
@@ -38,11 +39,11 @@ pub view Controls() {
   </div>
 }
 
-view Tool(label: Str, icon: icons.Drawing, is_useful: Bool, on.use) {
+pub view Tool(label: Str, icon: icons.Drawing, is_useful: Bool, on.use) {
   <button
     aria-label={label}
     data-tip={label}
-    disabled={not (play.can_edit and is_useful)}
+    disabled={not (hall.can_edit and is_useful)}
     on.click={
       on.use()
       give_enter_back(event)

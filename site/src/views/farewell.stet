@@ -1,5 +1,6 @@
 // What takes the controls' place once everyone has gone home.
 import icons { Icon }
+import ../address
 import ../play
 
 pub view Farewell() {
@@ -16,7 +17,13 @@ pub view Farewell() {
     </h2>
     <p>"You got {@letters_read} letters of reading out of 13 suitcases, with {@help}."</p>
     <div class="row">
-      if play.charter is none { <NextFlight/> }
+      if play.charter is none {
+        <NextFlight/>
+      } else {
+        <button class="primary" autofocus on.click={address.open_draft()}>
+          <Icon name={icons.plane_takeoff}/>"Make a flight"
+        </button>
+      }
       <button class="ghost" on.click={play.start_over()}>"Play it again"</button>
     </div>
   </section>

@@ -41,7 +41,7 @@ h2.nights { margin: 0; padding: 0.45rem 0.9rem }
 
 nav { display: flex; gap: 0.25rem }
 
-.flight {
+.flight, .make {
   position: relative;
   display: grid;
   justify-items: center;
@@ -55,7 +55,8 @@ nav { display: flex; gap: 0.25rem }
 }
 .flight b { font: 700 0.9rem var(--font-letters) }
 .flight small { color: var(--dim); font-size: 0.72rem }
-.flight:hover { background: var(--raised) }
+.make { color: var(--sign); font-size: 0.85rem; font-weight: 700; text-align: center; white-space: normal }
+.flight:hover, .make:hover { background: var(--raised) }
 .flight[aria-current] { border-color: var(--sign); color: var(--sign) }
 .cleared :global(svg) {
   position: absolute;
@@ -76,6 +77,8 @@ nav { display: flex; gap: 0.25rem }
   .nights button { width: 2rem; min-width: 0; height: 2rem; min-height: 0 }
   nav { width: 100% }
   nav .way { flex: 1; min-height: 2.25rem }
-  .flight { flex: 1; width: auto; min-width: 0; padding: 0.2rem 0 }
-  .flight small { font-size: 0.66rem }
+  .flight, .make { flex: 1; width: auto; min-width: 0; padding: 0.2rem 0 }
+  .flight b { font-size: min(0.9rem, 3.7vw) }
+  .flight small { font-size: min(0.66rem, 2.7vw) }
+  .make { font-size: min(0.75rem, 3.1vw) }
 }

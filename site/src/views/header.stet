@@ -15,6 +15,7 @@ pub view Header() {
       match address.screen {
         :night => <Tonight/>
         :charter => <Away title="Charter"/>
+        :draft => <Away title="Your draft"/>
         :damaged_link => {}
       }
     </div>
@@ -39,12 +40,20 @@ view Tonight() {
     for flight in flights_of(play.flight.night) key flight.number {
       <FlightButton flight={flight}/>
     }
+    <button class="make plain" on.click={address.open_draft()}>"Make a flight"</button>
   </nav>
 }
 
 view Away(title: Str) {
   <h2 class="nights">{title}</h2>
-  <nav aria-label="Other flights"><BackToTheNight/></nav>
+  <nav aria-label="Other flights">
+    <BackToTheNight/>
+    if address.screen == :charter {
+      <button class="way" on.click={address.open_draft()}>
+        <Icon name={icons.plane_takeoff}/>"Make a flight"
+      </button>
+    }
+  </nav>
 }
 
 pub view BackToTheNight() {

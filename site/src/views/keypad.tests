@@ -57,7 +57,7 @@ test "the busiest flight fits the width of any screen" {
 test "in a narrow window, Tab doesn't leave Hint behind the keypad" {
   tab = open_muted("/?night=1&flight=6")
   tab.resize(900, 700)
-  for _ in 0..15 { tab.press("tab") }
+  for _ in 0..16 { tab.press("tab") }
   expect tab.is_focused("Hint")
   expect not tab.bounding_box("Hint").overlaps(tab.bounding_box(css(".keypad")))
 }

@@ -1,6 +1,7 @@
 // Words that several views use.
+import ../hall
 import ../play
-import ../rules/belt { Letter }
+import ../rules/belt { Letter, Place }
 import ../rules/travelers { Interval }
 
 const names: List<Text> = [
@@ -9,18 +10,25 @@ const names: List<Text> = [
 ]
 
 // A number that picks a traveler's name and looks, so that each flight brings different people.
-// On a charter, it goes by their mark.
+// On a draft or a charter it goes by their mark, so that adding someone renames nobody.
 pub fn person(who: Int) -> Int {
-  if play.charter is none { play.flight.index() * 7 + who } else { play.scene.travelers[who].start }
+  if play.charter is none and not hall.is_making {
+    play.flight.index() * 7 + who
+  } else {
+    hall.scene.travelers[who].start
+  }
 }
 
 pub fn name(who: Int) -> Text { names[person(who) % names.size] }
 
 // Gives "Ada", "Ada and Bo" or "Ada, Bo and Cleo".
-pub fn names_of(group: [Int]) -> Text {
-  var listed = group.map(who => name(who))
-  last = listed.pop() else return "nobody"
-  if listed.is_empty() { last } else { "{listed.join(", ")} and {last}" }
+pub fn names_of(group: [Int]) -> Text { listed(group.map(who => name(who))) }
+
+pub fn numbers_of(places: [Place]) -> Text { listed(places.map(place => "{place + 1}")) }
+
+pub fn listed(take items: List<Text>) -> Text {
+  last = items.pop() else return "nobody"
+  if items.is_empty() { last } else { "{items.join(", ")} and {last}" }
 }
 
 pub table ordinal(interval: Interval) -> Str {

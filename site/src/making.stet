@@ -1,0 +1,139 @@
+// The draft, and everything that its maker can do to it.
+import extra/undo { History }
+import ./progress
+import ./rules/belt { Belt, Letter, Place, blank_belt }
+import ./rules/cursor { Cursor }
+import ./rules/draft { Draft }
+import ./rules/scene { Scene }
+import ./rules/travelers { Traveler }
+
+// A draft may have no travelers, and letters that nobody reads.
+type Spot = nowhere | in_word(Cursor) | unread(Place)
+
+pub var draft = progress.saved_draft()
+var spot = first_spot()
+var history = History<Draft>.new()
+
+pub live scene = @draft.scene()
+pub live can_undo = @history.can_undo()
+pub live can_redo = @history.can_redo()
+pub live cursor: Cursor? = if @spot is :in_word(at) { at } else { none }
+
+pub live place: Place? = match @spot {
+  :nowhere => none
+  :in_word(at) => at.place(@scene)
+  :unread(picked) => picked
+}
+
+// Keys work on this, since a maker can change a printed letter.
+live unprinted = Scene(@draft.travelers, @draft.letters, blank_belt)
+
+task follow_other_tab {
+  restart on progress.saved_draft()
+
+  theirs = progress.saved_draft()
+  if theirs == @draft { return }
+  show(theirs)
+  @history.clear()
+}
+
+pub fn select(who: Int, position: Int = 0) { @spot = :in_word(Cursor { who, position }) }
+
+pub fn pick_suitcase(picked: Place) {
+  if @draft.unread().has(picked) {
+    @spot = :unread(picked)
+  } else {
+    var at = @cursor else Cursor {}
+    at.pick(@scene, picked)
+    @spot = :in_word(at)
+  }
+}
+
+pub fn step_cursor(steps: Int) {
+  if edit @spot is :in_word(at) { at.step(@scene, steps) }
+}
+
+pub fn turn_cursor(steps: Int) {
+  if edit @spot is :in_word(at) { at.turn(@scene, steps) } else { @spot = first_spot() }
+}
+
+pub fn go_on() {
+  if edit @spot is :in_word(at) { at.turn_to_unsatisfied(@scene) } else { @spot = first_spot() }
+}
+
+pub fn type_letter(letter: Letter) {
+  var at = @cursor else return set_unread(letter)
+  if reletter(at.type_letter(@unprinted, letter)) { @spot = :in_word(at) }
+}
+
+pub fn backspace() {
+  var at = @cursor else return set_unread(none)
+  if reletter(at.backspace(@unprinted)) { @spot = :in_word(at) }
+}
+
+pub fn write_word(word: Str) {
+  if @cursor is some(at) { reletter(at.traveler(@scene).write(word, @draft.letters)) }
+}
+
+fn set_unread(letter: Letter?) {
+  picked = @place else return
+  var letters = copy @draft.letters
+  letters[picked] = letter
+  reletter(letters)
+}
+
+fn reletter(letters: Belt) -> ignorable Bool {
+  var next = copy @draft
+  next.reletter(letters)
+  take_step(next)
+}
+
+pub fn add(traveler: Traveler) {
+  var next = copy @draft
+  if next.add(traveler) and take_step(next) { turn_to(traveler) }
+}
+
+pub fn take_back() {
+  var steps = copy @history, next = copy @draft
+  if steps.undo(edit next) and advance(next) { @history = steps }
+}
+
+pub fn put_back() {
+  var steps = copy @history, next = copy @draft
+  if steps.redo(edit next) and advance(next) { @history = steps }
+}
+
+fn take_step(take next: Draft) -> ignorable Bool {
+  before = copy @draft
+  if not advance(next) { return false }
+  if @draft != before { @history.record(before) }
+  true
+}
+
+// Saves a change, and then shows it. Returns false if another tab got there first, as in play.
+fn advance(take next: Draft) -> Bool {
+  if not progress.save_draft(@draft, next) { return false }
+  show(next)
+  true
+}
+
+// The cursor stays with its traveler, if they're still here.
+fn show(take next: Draft) {
+  followed = @cursor?.traveler(@scene)
+  @draft = next
+  match @spot {
+    :in_word(at) if @draft.travelers.find_where(one => followed == one) is some(who) =>
+      select(who, position: at.position)
+    :unread(picked) => pick_suitcase(picked)
+    else => @spot = first_spot()
+  }
+}
+
+fn turn_to(traveler: Traveler) {
+  if @draft.travelers.find(traveler) is some(who) { select(who) }
+}
+
+fn first_spot() -> Spot {
+  if @draft.travelers.is_empty() { return :nowhere }
+  :in_word(Cursor.at_first_unsatisfied(@draft.scene()))
+}

@@ -1,0 +1,71 @@
+// Asks for a traveler's subject and route.
+import widgets/dialog { Dialog }
+import ../keys
+import ../making
+import ../rules/belt { Place, all_places }
+import ../rules/subjects { Subject }
+import ../rules/travelers { Traveler }
+import ./wording
+
+pub view TravelerForm(title: Str, on.close) {
+  var wanted = newcomer()
+
+  fn is_free(mark: Place) -> Bool { making.draft.has_room_on(mark) }
+
+  fn finish() {
+    making.add(@wanted)
+    on.close()
+    keys.focus_the_game()
+  }
+
+  <Dialog aria-label={title} on.close={on.close()}>
+    <h2>{title}</h2>
+    <form on.submit={finish()}>
+      <SubjectField subject={edit @wanted.subject}/>
+      <div class="route-fields">
+        <label>
+          "Mark"
+          <select value={@wanted.start + 1} on.change={@wanted.start = value - 1}>
+            for mark in all_places {
+              <option value={mark + 1} disabled={not is_free(mark)}>"{mark + 1}"</option>
+            }
+          </select>
+        </label>
+        <label>
+          "Interval"
+          <select value={edit @wanted.interval}>
+            for interval in 2..=4 {
+              <option value={interval}>"every {wording.ordinal(interval)}"</option>
+            }
+          </select>
+        </label>
+        <label>
+          "Length"
+          <select value={edit @wanted.length}>
+            for length in 3..=7 { <option value={length}>"{length}"</option> }
+          </select>
+        </label>
+      </div>
+      <p class="muted">"They'd read suitcases {wording.numbers_of(@wanted.route())}."</p>
+      <footer>
+        <button type="button" on.click={on.close()}>"Cancel"</button>
+        <button class="primary" disabled={not is_free(@wanted.start)}>"Add"</button>
+      </footer>
+    </form>
+  </Dialog>
+}
+
+pub view SubjectField(edit subject: Subject) {
+  <label>
+    "Subject"
+    <select value={edit @subject}>
+      for choice in Subject.all { <option value={choice.name}>{choice.wish}</option> }
+    </select>
+  </label>
+}
+
+fn newcomer() -> Traveler {
+  start = all_places.first_where(mark => making.draft.who_is_on(mark) is none)
+    else panic("every mark is taken")
+  Traveler { start, interval: 3, length: 5, subject: :animal }
+}
