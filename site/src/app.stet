@@ -12,7 +12,7 @@ import ./views/announcement { Announcement }
 import ./views/board { Board }
 import ./views/carousel { Carousel }
 import ./views/controls { Controls, SoundButton }
-import ./views/draft_controls { DraftControls }
+import ./views/draft_controls { DraftControls, TravelerControls }
 import ./views/farewell { Farewell }
 import ./views/header { BackToTheNight, Header }
 import ./views/help { Basics, HelpButton }
@@ -74,6 +74,7 @@ view Making() {
       <Announcement/>
       <DraftControls/>
       <Board/>
+      <TravelerControls/>
       if making.cursor is some(cursor) { <WordList who={cursor.who}/> }
       <footer class="row"><HelpButton/></footer>
     </div>

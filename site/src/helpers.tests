@@ -56,6 +56,13 @@ pub fn add_traveler(tab: BrowserTab, fields: Str) {
   tab.click("Add")
 }
 
+pub fn print_or_unprint(tab: BrowserTab, suitcases: [Int]) {
+  for number in suitcases {
+    tab.click("Suitcase {number}")
+    tab.click(css(".print"))
+  }
+}
+
 pub fn open_with_draft(made: Draft) -> BrowserTab {
   tab = open_muted("/?make")
   tab.store(:local, "progress", "\{\"draft\":{json.encode(made)}}")

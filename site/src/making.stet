@@ -88,9 +88,33 @@ fn reletter(letters: Belt) -> ignorable Bool {
   take_step(next)
 }
 
+pub fn toggle_printed() {
+  picked = @place else return
+  var next = copy @draft
+  next.toggle_printed(picked)
+  take_step(next)
+}
+
 pub fn add(traveler: Traveler) {
   var next = copy @draft
   if next.add(traveler) and take_step(next) { turn_to(traveler) }
+}
+
+// This takes a traveler, and not an index, since another tab may change the draft under the form.
+pub fn change(before: Traveler, after: Traveler) {
+  who = @draft.travelers.find(before) else return
+  var next = copy @draft
+  if next.change(who, after) and take_step(next) { turn_to(after) }
+}
+
+pub fn remove(who: Int) {
+  var next = copy @draft
+  next.remove(who)
+  take_step(next)
+}
+
+pub fn start_afresh() {
+  if take_step(Draft()) { @spot = :nowhere }
 }
 
 pub fn take_back() {

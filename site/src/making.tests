@@ -1,6 +1,7 @@
-import test_tabs { css, role, wait }
+import test_tabs { BrowserTab, css, role, wait }
 import ./helpers {
-  add_traveler, open_muted, open_with_draft, shown_belt, shown_readings, type_words, verdicts,
+  add_traveler, describe_traveler, open_muted, open_with_draft, print_or_unprint, shown_belt,
+  shown_readings, type_words, verdicts,
 }
 import ./rules/draft { panda_draft }
 
@@ -74,4 +75,78 @@ test "a draft that couldn't be saved is at the next move, unless another tab has
   type_words(tab, "breeze")
   tab.visit("/?make")
   expect shown_readings(tab)[0] == if is_overtaken { "ZENGUIN" } else { "XXNGUIN" }
+}
+
+test "a traveler can keep their mark or move to a free one, and the letters stay" {
+  tab = open_with_draft(panda_draft([]))
+  tab.click("Change Ada")
+  expect tab.texts(css("option[disabled]")) == ["8", "9", "11"] and tab.value("Length") == "7"
+  describe_traveler(tab, "a tool, every 4th, 13, 4")
+  tab.click("Change")
+  expect tab.texts(css(".board .selected .habit")) == ["Mei · every 4th from 13"]
+  expect verdicts(tab) == ["ready", "ready", "ready", "stuck"]
+    and shown_belt(tab) == "PNIEDNNAPGSAU"
+  expect tab.is_visible("Mei is stuck, since nothing on the tool list fits “UEAA”.")
+}
+
+test "a letter that's left without a reader can be printed, changed and erased" {
+  tab = open_with_draft(panda_draft([]))
+  tab.click("Suitcase 5")
+  tab.click("Remove Ivo")
+  expect shown_readings(tab) == ["PENGUIN", "ASPEN", "SUN"] and shown_belt(tab) == "PNIEDNNAPGSAU"
+  print_or_unprint(tab, [5])
+  tab.press("x")
+  expect tab.texts(css(".suitcase.printed")) == ["X"]
+  tab.press("backspace")
+  expect shown_belt(tab) == "PNIE.NNAPGSAU" and tab.is_disabled("Print 5")
+}
+
+test "Peek groups the words as in play, and a word or a key goes over a printed letter" {
+  tab = open_with_draft(panda_draft([9]))
+  tab.click("Suitcase 9")
+  tab.click("Peek at Ivo's word list")
+  expect tab.texts(css(".fitting button")) == ["PANDA"] and tab.count(css(".clashing button")) == 5
+  tab.click(css(".ruled-out button", text: "MANTA"))
+  expect shown_readings(tab)[2] == "MANTA" and tab.texts(css(".suitcase.printed")) == ["M"]
+  type_words(tab, "panda")
+  expect shown_readings(tab)[2] == "PANDA" and tab.texts(css(".suitcase.printed")) == ["P"]
+}
+
+test "Undo and Redo go through every kind of change, a step at a time" {
+  tab = open_with_draft(panda_draft([9]))
+  var seen: List<List<Text>> = [shown_draft(tab)]
+  for step in 0..8 {
+    match step {
+      0 => print_or_unprint(tab, [5])
+      1 => tab.press("backspace")
+      2 => tab.press("x")
+      3 => print_or_unprint(tab, [9])
+      4 => {
+        tab.click("Change Ivo")
+        tab.type("Mark", "13")
+        tab.click("Change")
+      }
+      5 => tab.click("Remove Mei")
+      6 => add_traveler(tab, "a job, every 2nd, 2, 3")
+      else => tab.click("Start afresh")
+    }
+
+    expect not seen.has(shown_draft(tab))
+    seen.push(shown_draft(tab))
+  }
+
+  expect shown_belt(tab) == empty_belt and verdicts(tab) == []
+  for button in ["Undo", "Redo"] {
+    seen.reverse()
+    for expected in seen[1..] {
+      tab.click(button)
+      expect shown_draft(tab) == expected
+    }
+
+    expect tab.is_disabled(button)
+  }
+}
+
+fn shown_draft(tab: BrowserTab) -> List<Text> {
+  [shown_belt(tab)] + tab.texts(css(".suitcase.printed")) + tab.texts(css(".board .about"))
 }

@@ -55,10 +55,10 @@ pub view Tool(label: Str, icon: icons.Drawing, is_useful: Bool, on.use) {
 
 // The second half of a double click mustn't take a second hint, or reverse the first half's run or
 // skip.
-fn is_first_click(event: PointerEvent) -> Bool { event.click_count <= 1 }
+pub fn is_first_click(event: PointerEvent) -> Bool { event.click_count <= 1 }
 
 // A button that a key pressed, which counts as no clicks, keeps the focus to be pressed again.
-fn give_enter_back(event: PointerEvent) {
+pub fn give_enter_back(event: PointerEvent) {
   if event.click_count > 0 { keys.focus_the_game() }
 }
 

@@ -1,8 +1,11 @@
 // The buttons for making a flight.
 import icons { Icon }
 import ../making
-import ./controls { Tool }
+import ../rules/draft { Draft }
+import ../rules/travelers { Traveler }
+import ./controls { Tool, give_enter_back, is_first_click }
 import ./traveler_form { TravelerForm }
+import ./wording
 
 pub view DraftControls() {
   var is_adding = false
@@ -10,11 +13,68 @@ pub view DraftControls() {
   <div class="controls">
     <Tool label="Undo" icon={icons.undo_2} is_useful={making.can_undo} on.use={making.take_back()}/>
     <Tool label="Redo" icon={icons.redo_2} is_useful={making.can_redo} on.use={making.put_back()}/>
+    <PrintButton/>
     <button class="grow" disabled={making.draft.is_full()} on.click={@is_adding = true}>
       <Icon name={icons.user_plus}/>"Add a traveler"
     </button>
   </div>
   if @is_adding {
     <TravelerForm title="Add a traveler" on.close={@is_adding = false}/>
+  }
+}
+
+view PrintButton() {
+  live is_lettered = making.place is some(place) and making.draft.letters[place] is not none
+  live label: Text = match making.place {
+    some(place) if making.draft.printed[place] is not none => "Unprint {place + 1}"
+    some(place) => "Print {place + 1}"
+    none => "Print"
+  }
+
+  <button
+    class="print"
+    data-tip="The player starts with the letters that you print"
+    disabled={not @is_lettered}
+    on.click={
+      making.toggle_printed()
+      give_enter_back(event)
+    }
+  >
+    <Icon name={icons.tag}/>{@label}
+  </button>
+}
+
+pub view TravelerControls() {
+  var changing: (Text, Traveler)? = none
+
+  <div class="row lesser">
+    if making.cursor is some(cursor) {
+      name = wording.name(cursor.who)
+      <button class="small" on.click={@changing = (name, cursor.traveler(making.scene))}>
+        <Icon name={icons.pencil}/>"Change {name}"
+      </button>
+      <button
+        class="small"
+        on.click={
+          if is_first_click(event) { making.remove(cursor.who) }
+          give_enter_back(event)
+        }
+      >
+        <Icon name={icons.user_minus}/>"Remove {name}"
+      </button>
+    }
+    <button
+      class="small end"
+      disabled={making.draft == Draft()}
+      on.click={
+        making.start_afresh()
+        give_enter_back(event)
+      }
+    >
+      <Icon name={icons.eraser}/>"Start afresh"
+    </button>
+  </div>
+  if @changing is some((name, traveler)) {
+    <TravelerForm title="Change {name}" before={traveler} on.close={@changing = none}/>
   }
 }

@@ -1,4 +1,4 @@
-// Asks for a traveler's subject and route.
+// Asks for a traveler's subject and route, to add someone or to change them.
 import widgets/dialog { Dialog }
 import ../keys
 import ../making
@@ -7,13 +7,18 @@ import ../rules/subjects { Subject }
 import ../rules/travelers { Traveler }
 import ./wording
 
-pub view TravelerForm(title: Str, on.close) {
-  var wanted = newcomer()
+pub view TravelerForm(title: Str, before: Traveler? = none, on.close) {
+  var wanted = before else newcomer()
 
-  fn is_free(mark: Place) -> Bool { making.draft.has_room_on(mark) }
+  fn is_free(mark: Place) -> Bool {
+    match before {
+      some(traveler) => traveler.start == mark or making.draft.who_is_on(mark) is none
+      none => making.draft.has_room_on(mark)
+    }
+  }
 
   fn finish() {
-    making.add(@wanted)
+    if before is some(traveler) { making.change(traveler, @wanted) } else { making.add(@wanted) }
     on.close()
     keys.focus_the_game()
   }
@@ -49,7 +54,9 @@ pub view TravelerForm(title: Str, on.close) {
       <p class="muted">"They'd read suitcases {wording.numbers_of(@wanted.route())}."</p>
       <footer>
         <button type="button" on.click={on.close()}>"Cancel"</button>
-        <button class="primary" disabled={not is_free(@wanted.start)}>"Add"</button>
+        <button class="primary" disabled={not is_free(@wanted.start)}>
+          if before is none { "Add" } else { "Change" }
+        </button>
       </footer>
     </form>
   </Dialog>

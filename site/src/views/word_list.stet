@@ -16,7 +16,10 @@ pub view WordList(who: Int) {
         title="Would change letters that you placed"
         words={@choices.clashing}
       />
-      if not @choices.ruled_out.is_empty() {
+      // A maker can change a printed letter, so these can be written too.
+      if hall.is_making {
+        <Group kind="ruled-out" title="Ruled out by printed letters" words={@choices.ruled_out}/>
+      } else if not @choices.ruled_out.is_empty() {
         <h2>"Ruled out by printed letters"</h2>
         <p class="ruled-out">{@choices.ruled_out.join(" ")}</p>
       }
