@@ -4,6 +4,7 @@ import ./progress
 import ./rules/belt { Belt, Letter, Place, blank_belt }
 import ./rules/cursor { Cursor }
 import ./rules/draft { Draft }
+import ./rules/finder { Placing }
 import ./rules/scene { Scene }
 import ./rules/travelers { Traveler }
 
@@ -98,6 +99,11 @@ pub fn toggle_printed() {
 pub fn add(traveler: Traveler) {
   var next = copy @draft
   if next.add(traveler) and take_step(next) { turn_to(traveler) }
+}
+
+pub fn add_found(found: Placing) {
+  var next = copy @draft
+  if found.add_to(edit next) and take_step(next) { turn_to(found.traveler) }
 }
 
 // This takes a traveler, and not an index, since another tab may change the draft under the form.

@@ -47,6 +47,6 @@ fn about_selected() -> Text {
 }
 
 fn about_nobody() -> Text {
-  place = hall.place else return "Add a traveler, and type their word."
+  place = hall.place else return "Add a traveler and type their word, or find a word to start from."
   "Nobody reads suitcase {place + 1} yet."
 }

@@ -5,10 +5,12 @@ import ../rules/draft { Draft }
 import ../rules/travelers { Traveler }
 import ./controls { Tool, give_enter_back, is_first_click }
 import ./traveler_form { TravelerForm }
+import ./word_finder { WordFinder }
 import ./wording
 
 pub view DraftControls() {
   var is_adding = false
+  var is_finding = false
 
   <div class="controls">
     <Tool label="Undo" icon={icons.undo_2} is_useful={making.can_undo} on.use={making.take_back()}/>
@@ -17,7 +19,11 @@ pub view DraftControls() {
     <button class="grow" disabled={making.draft.is_full()} on.click={@is_adding = true}>
       <Icon name={icons.user_plus}/>"Add a traveler"
     </button>
+    <button class="grow" on.click={@is_finding = true}>
+      <Icon name={icons.search}/>"Find a word"
+    </button>
   </div>
+  if @is_finding { <WordFinder on.close={@is_finding = false}/> }
   if @is_adding {
     <TravelerForm title="Add a traveler" on.close={@is_adding = false}/>
   }
