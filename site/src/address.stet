@@ -1,6 +1,8 @@
 // What the page's address asks for.
+import browser
 import router
-import ./rules/charter { Charter, open_charter }
+import ./rules/charter { Charter, code_of, open_charter }
+import ./rules/draft { Draft }
 import ./rules/flights { Flight, FlightNumber, Night }
 
 pub type Screen = night | charter | damaged_link | draft
@@ -24,5 +26,9 @@ pub fn flight() -> Flight? {
 }
 
 pub fn of_flight(chosen: Flight) -> Href { "?night={chosen.night}&flight={chosen.number}" }
+
+pub fn of_charter(made: Draft) -> Href { "/?c={code_of(made)}" }
+
+pub fn link_to(made: Draft) -> Text { "{window.origin}{of_charter(made)}" }
 
 pub fn open_draft() { router.push("?make") }

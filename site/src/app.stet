@@ -17,6 +17,7 @@ import ./views/farewell { Farewell }
 import ./views/header { BackToTheNight, Header }
 import ./views/help { Basics, HelpButton }
 import ./views/keypad { Keypad }
+import ./views/sharing { Sharing }
 import ./views/word_list { WordList }
 
 // Apart from resuming a save, the page sends people home only by a run, and prints only by Hint.
@@ -71,6 +72,7 @@ view Making() {
   <main class="hall">
     <Carousel/>
     <div class="desk">
+      <Sharing/>
       <Announcement/>
       <DraftControls/>
       <Board/>

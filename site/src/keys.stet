@@ -50,7 +50,7 @@ pub fn focus_the_game() {
 
 // Enter belongs to any control that Tab can reach, for as long as that has the focus.
 fn is_on_a_control() -> Bool {
-  Window.find("button:not([tabindex]), summary", "").any(((_, has_focus)) => has_focus)
+  Window.find("button:not([tabindex]), summary, a", "").any(((_, has_focus)) => has_focus)
 }
 
 fn perform(wanted: KeyAction) {

@@ -14,6 +14,9 @@
 /* Here it keeps room for three, and stays above the controls. */
 @media (width < 60rem) {
   .announcement { order: -2; gap: 0.5rem; min-height: 3.1rem; padding-inline: 0.25rem }
+
+  /* On a draft, that room goes to the check that fails. */
+  .aside { order: 0 }
 }
 
 @media (width < 32rem) {

@@ -17,7 +17,9 @@ live message: Text = if hall.is_making {
 }
 
 pub view Announcement() {
-  <p class="announcement"><Icon name={icons.megaphone}/><span role="status">{@message}</span></p>
+  <p class="announcement" class.aside={hall.is_making}>
+    <Icon name={icons.megaphone}/><span role="status">{@message}</span>
+  </p>
 }
 
 fn headline(news: play.News) -> Text {
