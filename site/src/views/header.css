@@ -79,6 +79,6 @@ nav { display: flex; gap: 0.25rem }
   nav .way { flex: 1; min-height: 2.25rem }
   .flight, .make { flex: 1; width: auto; min-width: 0; padding: 0.2rem 0 }
   .flight b { font-size: min(0.9rem, 3.7vw) }
-  .flight small { font-size: min(0.66rem, 2.7vw) }
+  .flight small { font-size: min(0.66rem, 2.55vw) }
   .make { font-size: min(0.75rem, 3.1vw) }
 }

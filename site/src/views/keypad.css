@@ -31,7 +31,7 @@
 
 /* A subject that takes two lines then makes the keypad no taller, so it can't reach the controls. */
 @media (24rem <= width < 32rem) {
-  .keypad :global(.about) { min-height: 3.1rem; padding-block: 0 }
+  .keypad :global(.about) { align-content: center; min-height: 3.1rem; padding-block: 0 }
   :global(.desk .controls *) { scroll-margin-bottom: 13.5rem }
 }
 
