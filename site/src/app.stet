@@ -35,6 +35,10 @@ claim never uses SavedGame.resume except [progress.resume]
 claim never uses play.hint except [Controls]
 claim never uses play.start_over except [Farewell]
 
+// Only the draft's own moves save it, and none of them saves a game.
+claim never uses progress.save_draft except [making.advance]
+claim never uses progress.save except [play.advance, play.start_over]
+
 with sound.Bells = sound.BrowserBells {}
 
 view Page() {

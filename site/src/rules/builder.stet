@@ -132,6 +132,7 @@ fn index_familiar_words() -> Map<Clue, List<Entry>> {
 // Every suitcase has a reader, so two belts that read alike are the same belt.
 proof fn the_words_settle_the_belt(built: Puzzle, people: [Traveler]) {
   require is_permutation(people, built.travelers)
+  require solver.solves(built.solution, built.travelers, built.printed)
   require solver.has_no_second_solution(people, built.printed)
   claim built.has_one_solution()
 

@@ -6,6 +6,8 @@ import ./puzzle { Puzzle }
 import ./subjects { Subject }
 import ./travelers { Interval, Traveler, WordLength }
 
+part proofs/charter
+
 const letter_count = 26
 const printed_offset = 50
 const numbers_a_traveler = 3
@@ -26,19 +28,24 @@ pub fn open_charter(code: Str) -> Charter? {
 
 pub fn code_of(draft: Draft) -> Text {
   require draft.letters.all(slot => slot is not none)
+  claim result.bytes.all(digit => digit.is_digit())
 
   digits_of(numbers_of(draft))
 }
 
 // The count comes first, so that a code that's cut short is never that of a smaller flight.
 fn numbers_of(draft: Draft) -> List<Number> {
+  claim carries(result, draft, draft.travelers.size)
+
   var numbers: List<Number> = [draft.travelers.size]
   for place in 0..place_count {
     letter = draft.letters[place] else panic("a suitcase is blank")
     numbers.push(suitcase_number(place, letter, draft.printed[place] is not none))
   }
 
-  for traveler in draft.travelers {
+  for who, traveler in draft.travelers {
+    invariant carries(numbers, draft, who)
+
     numbers.push(traveler.start + 1)
     numbers.push(10 * traveler.interval + traveler.length)
     numbers.push(Int(traveler.subject))
@@ -50,15 +57,32 @@ fn numbers_of(draft: Draft) -> List<Number> {
 fn draft_in(code: Str) -> Draft? { draft_from(try numbers_in(code)) }
 
 fn draft_from(numbers: [Number]) -> Draft? {
+  claim if result is not none { numbers.size > 0 and numbers.size == 14 + 3 * numbers[0] }
+  claim every made: Draft {
+    if carries(numbers, made, made.travelers.size) { result == some(made) }
+  }
+
   count = try numbers.first()
   if numbers.size != 1 + place_count + numbers_a_traveler * count { return none }
   var letters = blank_belt, printed = blank_belt, travelers = List<Traveler>()
   for place in 0..place_count {
+    invariant every done in 0..place_count {
+      letters[done] == (if done < place { letter_from(done, numbers[1 + done]) } else { none })
+        and printed[done] == if numbers[1 + done] >= printed_offset { letters[done] } else { none }
+    }
+
     letters[place] = try letter_from(place, numbers[1 + place])
     if numbers[1 + place] >= printed_offset { printed[place] = letters[place] }
   }
 
   for who in 0..count {
+    invariant travelers.size == who
+    invariant every made: Draft {
+      if carries(numbers, made, made.travelers.size) {
+        every done in 0..who { travelers[done] == made.travelers[done] }
+      }
+    }
+
     at = 1 + place_count + numbers_a_traveler * who
     travelers.push(try traveler_from(numbers[at], numbers[at + 1], numbers[at + 2]))
   }
@@ -90,6 +114,11 @@ fn traveler_from(mark: Number, habit: Number, subject: Number) -> Traveler? {
 }
 
 fn digits_of(numbers: [Number]) -> Text {
+  claim result.size == 2 * numbers.size and result.bytes.all(digit => digit.is_digit())
+  claim every i, number in numbers {
+    10 * (Int(result[2 * i]) - '0') + (Int(result[2 * i + 1]) - '0') == number
+  }
+
   var digits = ""
   for number in numbers {
     digits.push('0' + u8(number / 10))
@@ -111,6 +140,9 @@ pub proof fn a_link_opens_what_was_made(draft: Draft) {
     and opened.puzzle.travelers == draft.travelers
     and opened.puzzle.printed == draft.printed
     and opened.puzzle.solution == draft.letters
+
+  digits_read_back(numbers_of(draft))
+  prove draft_in(code_of(draft)) == some(draft)
 }
 
 pub proof fn a_link_that_is_cut_short_is_damaged(code: Str, cut: Str) {

@@ -1,10 +1,12 @@
 // The five checks that a draft has to pass before it can be shared.
-import ./belt { Belt, Place, place_count, spell }
+import ./belt { Belt, Place, is_part_of, place_count, spell }
 import ./draft { Draft }
 import ./puzzle { works }
 import ./travelers { Traveler, reads_a_word }
 
-pub const min_travelers = 3
+part proofs/checks
+
+const min_travelers = 3
 
 pub type Fault =
   | too_few
@@ -70,10 +72,7 @@ pub fn first_fault(draft: Draft) -> Fault? {
 // Finishes the belt in any way but the known one, by trying each word of whoever has the fewest.
 // Unlike the nightly solver, it counts added words and never gives up.
 fn another_solution(travelers: [Traveler], belt: Belt, known: Belt) -> Belt? {
-  proved require every place in 0..place_count {
-    belt[place] is not none or any traveler in travelers { traveler.route().has(place) }
-  }
-
+  proved require blanks_have_readers(travelers, belt)
   claim if result is some(found) { works(found, travelers, belt) and found != known }
   claim if result is none {
     every finished: Belt {
@@ -86,9 +85,27 @@ fn another_solution(travelers: [Traveler], belt: Belt, known: Belt) -> Belt? {
   }
 
   others = travelers.filter(traveler => traveler != next)
-  for word in next.fitting_words(belt) {
-    if another_solution(others, next.write(word, belt), known) is some(found) { return found }
+  words = next.fitting_words(belt)
+  for at, word in words {
+    invariant every finished: Belt {
+      if works(finished, travelers, belt)
+          and any tried in words[..at] { next.fits(tried, finished) } {
+        finished == known
+      }
+    }
+
+    written = next.write(word, belt)
+    if next.reading(written).has(none) { panic("a listed word isn't all letters") }
+    proof writing_a_word_settles_its_reader(travelers, others, next, word, belt, written)
+    if another_solution(others, written, known) is some(found) { return found }
   }
 
+  proof a_solution_uses_a_fitting_word(travelers, belt, next, words)
   none
+}
+
+spec fn blanks_have_readers(travelers: [Traveler], belt: Belt) -> Bool {
+  every place in 0..place_count {
+    belt[place] is not none or any traveler in travelers { traveler.route().has(place) }
+  }
 }

@@ -13,6 +13,7 @@ pub type Draft {
 }
   claim @travelers.size <= max_travelers
   // They stand on different marks, and a draft doesn't remember the order in which they came.
+  // allow(slow-guard): the claim above allows only seven.
   claim every later in 0..@travelers.size {
     every earlier in 0..later { @travelers[earlier].start < @travelers[later].start }
   }
@@ -29,6 +30,11 @@ pub fn Draft.new() -> Draft {
 
 // Returns none if these break any of a draft's rules.
 pub fn Draft.of(take travelers: List<Traveler>, letters: Belt, printed: Belt) -> Draft? {
+  claim every draft: Draft {
+    (result == some(draft))
+      == (draft.travelers == travelers and draft.letters == letters and draft.printed == printed)
+  }
+
   if travelers.size > max_travelers { return none }
   for later in 0..travelers.size {
     if travelers[..later].any(earlier => earlier.start >= travelers[later].start) { return none }

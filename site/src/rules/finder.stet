@@ -15,10 +15,27 @@ pub fn find_words(draft: Draft, subject: Subject) -> List<Placing> {
       and may_place(draft, found.traveler, found.word)
   }
 
+  // So when the page says that there's none, there is none.
+  claim every word in subject.words() {
+    if can_be_placed(draft, subject, word) {
+      any found in result { found.word == word }
+    }
+  }
+
   unread = draft.unread()
-  subject.words()
-    .filter_map(word => best_placing(draft, unread, subject, word))
-    .sorted_by(found => (-found.shared, found.word[..]))
+  var placings = List<Placing>()
+  words = subject.words()
+  for at, word in words {
+    invariant every done in words[..at] {
+      if can_be_placed(draft, subject, done) {
+        any found in placings { found.word == done }
+      }
+    }
+
+    if best_placing(draft, unread, subject, word) is some(found) { placings.push(found) }
+  }
+
+  placings.sorted_by(found => (-found.shared, found.word[..]))
 }
 
 spec fn may_place(draft: Draft, traveler: Traveler, word: Str) -> Bool {
@@ -27,9 +44,16 @@ spec fn may_place(draft: Draft, traveler: Traveler, word: Str) -> Bool {
     and (draft.unread().is_empty() or any place in draft.unread() { traveler.route().has(place) })
 }
 
+spec fn can_be_placed(draft: Draft, subject: Subject, word: Str) -> Bool {
+  any traveler: Traveler {
+    traveler.subject == subject and may_place(draft, traveler, word)
+  }
+}
+
 // Of those that share equally, the first to be tried wins.
 fn best_placing(draft: Draft, unread: [Place], subject: Subject, word: Str) -> Placing? {
   proved require unread == draft.unread()
+  claim if result is none { not can_be_placed(draft, subject, word) }
   claim if result is some(found) {
     found.word == word
       and found.traveler.subject == subject
@@ -38,8 +62,18 @@ fn best_placing(draft: Draft, unread: [Place], subject: Subject, word: Str) -> P
 
   var best: Placing? = none
   for start in 0..place_count {
+    invariant best is not none or every tried: Traveler {
+      tried.start >= start or tried.subject != subject or not may_place(draft, tried, word)
+    }
+
     if not draft.has_room_on(start) { continue }
     for interval in 2..=4 {
+      invariant best is not none or every tried: Traveler {
+        (tried.start, tried.interval) >= (start, interval)
+          or tried.subject != subject
+          or not may_place(draft, tried, word)
+      }
+
       traveler = Traveler { start, interval, length: word.size, subject }
       if not traveler.fits(word, draft.letters) { continue }
       route = traveler.route()
