@@ -67,3 +67,12 @@ test "a damaged link says so, saves nothing and offers the way back" {
   tab.click("Back to the night")
   expect shown_belt(tab) == opening_belt
 }
+
+test "a damaged link leaves the charter's game untouched" {
+  tab = open_muted("/?c={panda_code}")
+  type_words(tab, "penguin")
+  before = tab.stored(:local, "progress")
+  tab.visit("/?c={panda_code[..panda_code.size - 1]}")
+  type_words(tab, "xx ")
+  expect tab.is_visible("This link is damaged.") and tab.stored(:local, "progress") == before
+}

@@ -150,3 +150,20 @@ test "Undo and Redo go through every kind of change, a step at a time" {
 fn shown_draft(tab: BrowserTab) -> List<Text> {
   [shown_belt(tab)] + tab.texts(css(".suitcase.printed")) + tab.texts(css(".board .about"))
 }
+
+test "clicking about a draft at random never breaks the page" {
+  set_time_limit(120s)
+  tab = open_with_draft(each(Draft(), panda_draft([1, 9])))
+  tab.set_frame_rate(10)
+  tab.run_random_steps(60)
+  expect tab.count(css(".suitcase")) == 13
+}
+
+test "a form that's open does no harm when another tab takes its traveler away" {
+  (first, second) = (open_with_draft(panda_draft([])), open_muted("/?make"))
+  first.press("up")
+  first.click("Change Kofi")
+  second.click("Start afresh")
+  first.click("Change")
+  expect verdicts(first) == [] and verdicts(second) == []
+}

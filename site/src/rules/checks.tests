@@ -51,3 +51,11 @@ fn every_working_belt(travelers: [Traveler], belt: Belt) -> List<Belt> {
     .filter_map(word => with_word(belt, first, word))
     .flat_map(written => every_working_belt(travelers[1..], written))
 }
+
+// A search for the draft that takes the most tries came up with this one, at about 2,300.
+test "the fifth check doesn't give up on a hard draft" {
+  crowd = [(2, 2, 3), (4, 3, 3), (5, 3, 5), (9, 4, 3), (12, 2, 4)].map(
+    ((start, interval, length)) => Traveler { start, interval, length, subject: :animal }
+  )
+  expect first_fault(draft_of(crowd, "AAEMMBUORRAEL")) is none
+}

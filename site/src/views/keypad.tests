@@ -1,6 +1,9 @@
 import test_tabs { css, open_blank_tab, role, wait }
-import ../helpers { expect_on_first_screen, open_muted, open_on_phone, shown_belt, solved_belt }
+import ../helpers {
+  expect_on_first_screen, open_muted, open_on_phone, open_with_draft, shown_belt, solved_belt,
+}
 import ../rules/belt { all_places, spell }
+import ../rules/draft { panda_draft }
 import ../rules/flights { Flight }
 
 with test_tabs
@@ -45,8 +48,9 @@ test "a phone shows the belt, the announcement, Hint, Run and the keypad without
   expect_on_first_screen(tab, parts)
 }
 
-test "the busiest flight fits the width of any screen" {
-  tab = open_muted("/?night=365&flight=6")
+test "the busiest flight, and a draft with its link, fit the width of any screen" {
+  tab = open_with_draft(panda_draft([1, 9]))
+  tab.visit(each("/?night=365&flight=6", "/?make"))
   tab.click(css("summary"))
   for width in [320, 390, 768, 960, 1280] {
     tab.resize(width, 800)
