@@ -2,7 +2,7 @@
 
 A word puzzle on a baggage carousel. It's late, and a few tired travelers are watching a belt of thirteen suitcases. Each starts at their own mark, notices every second, third or fourth bag, and is waiting for a word on some subject. Letter the suitcases so that every reading works at once, then run the belt and watch them go home.
 
-A night has six flights, which grow from three travelers to seven, and there are 365 nights. A flight is the same for everyone, so you can share its address. Your letters are saved in the browser.
+A night has six flights, which grow from three travelers to seven, and there are 365 nights. A flight is the same for everyone, so you can share its address. Your letters are saved in the browser. You can also make a flight of your own, and send it as a link.
 
 The page is written in Stet, whose pages are experimental. It has been tried only in Chromium. These commands need Node 22.15 or later, and some tests need Chromium.
 
@@ -68,6 +68,7 @@ That hides the answer from a glance, but not from someone who works it out.
 - **Typing the whole word is the way to type.** Just the missing letters may land in the wrong places, so MN on `YE·E·` gives `YEMN·`.
 - **A save is believed about who has been through a run,** as long as they read a word.
 - **A killed browser may lose its last minute,** and two tabs that save in the same instant may lose a move.
+- **A tab that was opened before charters existed drops them and the draft when it saves,** and so would a rollback. The old text is kept as `progress.replaced`.
 
 ## The rules that it keeps
 
@@ -76,21 +77,26 @@ These are proved, for every belt and every traveler, whatever the lists hold.
 - **A traveler reads exactly the places reached by counting their interval round the loop,** from their mark, and never reads one twice. Counting the suitcases that pass on the running belt gives the same letters, and a run is long enough for everyone to finish.
 - **A traveler is stuck exactly when no word on their list, original or added, fits the letters placed.** So nobody is called stuck who could be satisfied just by filling in blanks.
 - A traveler's count is the number of words on their list that fit. Peek puts each listed word of the right length in just one group: it fits, it clashes only with the player's letters, or a printed letter rules it out. The word that the flight was built from is never ruled out.
-- Any flight that gets built has exactly one solution by the original words, and travelers accept all of those words.
+- Any nightly flight that gets built has exactly one solution by the original words, and travelers accept all of those words.
 - After a run, exactly those who read a word are at home. Nobody who's there already notices a suitcase. Typing and hints send nobody home, and bring back just those whose word they spoil.
 - A flight is cleared exactly when everyone is home, and nobody starts there. So it takes a run, and a run clears it if and only if every reading works at once.
 - Printed letters and hints match the working belt, and stay put until the flight is played again. A hint prints one suitcase and leaves the others alone. Typing and running print nothing.
 - The suitcase that's picked for a hint is blank or wrong, and one is found whenever there is one. No mistake or hint makes a game impossible to finish.
 - A key that suits the suitcase at the cursor letters that one alone, and moves one place along the word. Backspace erases nothing but the suitcase where the cursor ends up.
 - A step that's found for Undo or Redo changes a suitcase that isn't printed. That none is overlooked is only tested.
-- When a tab that couldn't save takes in what's stored, it takes just the games that have changed there, keeps its others, and loses no mark for a cleared flight. Noticing the failure and saving again are only tested.
+- When a tab that couldn't save takes in what's stored, it takes just the games or the draft that have changed there, keeps its others, and loses no mark for a cleared flight. Noticing the failure and saving again are only tested.
 - A game resumes from its save with the same letters, hints and people at home, given the same puzzle. No two flights have the same index to be saved under.
+- Recording a game in the save changes no other game, and not the draft. Recording a charter's changes nothing about any nightly flight, its mark or which is the latest.
+- A draft has at most seven travelers, on different marks and in the order of those. One is refused only if there's no room. Adding, changing or removing one leaves the letters and printing alone. Only a lettered suitcase can be printed, and new letters unmark just those that they erase.
+- Find a word lists a word exactly when a new traveler could read it from a free mark without changing a letter, by a route that reaches a suitcase with no reader if there is one. The placing that it gives is such a one, and taking it changes no letter that's there. Which placing is picked, the order and that no word comes twice are only tested.
+- **A draft passes exactly when all five checks hold,** with added words counted. A word that's named for the fifth really is that traveler's, and different, in another solution. Which check comes first, and whom the others name, are only tested.
+- **The code for a draft that passes opens exactly its travelers, printed letters and belt.** It has only digits, and no code that's cut short opens. A code opens exactly when the draft that's read from it passes checks 1 to 4. That the code has the form given above is only tested.
 
 This is checked each time that a puzzle is built.
 
-- **Every puzzle has a complete working belt behind it,** made of original words. Its printed letters come from that belt, and each suitcase has a reader. It's proved that no puzzle can be made without passing the check, and that the check refuses no such puzzle. That the builder always passes it, and doesn't panic there, is only tested.
+- **Every puzzle has a complete working belt behind it,** whatever address opened it. A nightly one's is made of original words, and a charter's may have added ones. Its printed letters come from that belt, and each suitcase has a reader. It's proved that no puzzle can be made without passing the check, and that the check refuses no such puzzle. That the builder always passes it, and doesn't panic there, is only tested.
 
-The proofs stop at the edge of rules/, and say nothing of a call that panics or never ends. Beyond that, the compiler checks that building a flight never asks for the list that has the added words, and seven claims in app.stet. Apart from resuming what the browser has stored, only the page's functions for a run can send people home, only the row of controls with Hint can print a letter, and only the tag with Play it again can start a game afresh.
+The proofs stop at the edge of rules/, and say nothing of a call that panics or never ends. Beyond that, the compiler checks that building a flight never asks for the list that has the added words, and nine claims in app.stet. Apart from resuming what the browser has stored, only the page's functions for a run can send people home, only the row of controls with Hint can print a letter, and only the tag with Play it again can start a game afresh. Only a move in play saves a game, and only a change to the draft saves that.
 
 These are only tested.
 
@@ -101,7 +107,11 @@ These are only tested.
 - Leaving out printed letters, which letter Backspace picks, the cursor's other moves, Undo and Redo, that a hint prefers the suitcase at the cursor, addresses and a phone's width.
 - What Enter does after a click, a tap or Tab. The keypad hides nothing that Tab reaches, and a cleared flight keeps the focus on Next flight.
 - A save reaches the browser's storage and comes back, and one that's already there still opens. No move erases another tab's save, even before this tab has heard of it. A tab saves again after storage was full, which is tried at random in two tabs beside a plain model.
-- Whatever JSON takes the place of any part of one flight's save, the other flights keep their games and marks.
+- Whatever JSON takes the place of any part of one flight's save, the other flights keep their games and marks. That goes for a charter's too, and a damaged draft costs no flight its game.
+- Making a flight on the page: its forms, typing, printing, Undo and Redo, the checks' wording, and that the link and the address carry the code. Find a word and the fifth check are also compared with brute force. Charters and the draft are tried in two tabs and with storage full, and a damaged link saves nothing.
+- Where the cursor starts, and what a phone of 390 by 700 shows. A flight is made there by taps, except that the test picks from the browser's own drop-down lists directly.
+
+Speed was measured by hand, in Chromium on a server. On the hardest drafts that a search could find, the fifth check adds about 20 ms to the key that finishes the belt. It doesn't run until the first four hold.
 
 Whose notes ring is tested, and that a run finishes with the sound on, but not how they sound.
 
@@ -111,20 +121,24 @@ Whose notes ring is tested, and that a run finishes with the sound on, but not h
 |-|-|
 | rules/ | The rules and their claims, with no vars or views. Start with travelers.stet, puzzle.stet and game.stet |
 | rules/builder.stet | Letters a whole belt a word at a time, and then picks letters to print that leave one solution |
-| rules/proofs/ | Why the solver overlooks no solution |
+| rules/scene.stet, cursor.stet | What a game and a draft have in common: Peek and typing |
+| rules/draft.stet, finder.stet, checks.stet, charter.stet | The draft, Find a word, the five checks and the link's code |
+| rules/proofs/ | Why the two searches overlook no solution, and why a code reads back |
 | rules/words/ | The original lists, which are frozen. Puzzles are built from each file's first paragraph, and the second is accepted too |
 | rules/progress.stet | Reads a damaged save, and joins an unsaved one with other tabs' |
 | play.stet | The game on the screen, and what the player can do to it |
+| making.stet | The draft, and what its maker can do to it |
+| address.stet, hall.stet | Which screen the address asks for, and so which belt the keys and views get |
 | keys.stet, progress.stet, sound.stet | The keyboard, saving and the notes of a run |
 | views/ | The HTML and SVG, each file with its own styles |
 
-**To add a word,** put it in its subject's row of the table `added_to`, in rules/subjects.stet, with a new row if there's none. It needs three to seven letters from A to Z, and a bird or a sea creature then counts as an animal too. That can't change a flight's travelers, printed letters or hints. Run `stet test`, where a test of a count or of Peek may need the new word.
+**To add a word,** put it in its subject's row of the table `added_to`, in rules/subjects.stet, with a new row if there's none. It needs three to seven letters from A to Z, and a bird or a sea creature then counts as an animal too. That can't change a flight's travelers, printed letters or hints. Run `stet test`, where a test of a count or of Peek may need the new word. Don't take a word away or reorder the subjects, since that would break charters' links.
 
 **Don't edit the files in rules/words/.** A flight's puzzle is built from its number each time that it's opened. So changing an original list or the builder can change the puzzles under saved letters and shared links. Even a rarer word can, by giving a puzzle a second solution. So rules/fingerprints.txt pins all 2,190 flights, with a line for each night. If a change moves one, the test prints that night's new line. Take the change back, or put that line in the file if it's worth spoiling those saves and links. `stet test --scripts` also runs that test as the page's JavaScript.
 
 The page uses Stet's look, icons, dialog, tooltips, shortcuts and extra/undo. It leaves out these parts:
 
 - **tabs,** for the flights, since they'd take the arrow keys that move along a word.
-- **combobox,** for the word list, since the belt filters that list and there's no field to type in.
+- **combobox,** for the word list, since the belt filters that list and there's no field to type in. A traveler's subject and route are short fixed lists, so they're plain selects, which a phone does well.
 - **toasts,** since news belongs with the traveler that it's about, in the announcement line, and a toast would cover a phone's keypad.
 - **extra/data_table,** for the travelers, who are a few controls in a fixed order, with nothing to sort or filter.
