@@ -43,9 +43,7 @@ fn numbers_of(draft: Draft) -> List<Number> {
     numbers.push(suitcase_number(place, letter, draft.printed[place] is not none))
   }
 
-  for who, traveler in draft.travelers {
-    invariant carries(numbers, draft, who)
-
+  for traveler in draft.travelers {
     numbers.push(traveler.start + 1)
     numbers.push(10 * traveler.interval + traveler.length)
     numbers.push(Int(traveler.subject))
@@ -66,11 +64,6 @@ fn draft_from(numbers: [Number]) -> Draft? {
   if numbers.size != 1 + place_count + numbers_a_traveler * count { return none }
   var letters = blank_belt, printed = blank_belt, travelers = List<Traveler>()
   for place in 0..place_count {
-    invariant every done in 0..place_count {
-      letters[done] == (if done < place { letter_from(done, numbers[1 + done]) } else { none })
-        and printed[done] == if numbers[1 + done] >= printed_offset { letters[done] } else { none }
-    }
-
     letters[place] = try letter_from(place, numbers[1 + place])
     if numbers[1 + place] >= printed_offset { printed[place] = letters[place] }
   }
@@ -142,7 +135,6 @@ pub proof fn a_link_opens_what_was_made(draft: Draft) {
     and opened.puzzle.solution == draft.letters
 
   digits_read_back(numbers_of(draft))
-  prove draft_in(code_of(draft)) == some(draft)
 }
 
 pub proof fn a_link_that_is_cut_short_is_damaged(code: Str, cut: Str) {

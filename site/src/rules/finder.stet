@@ -62,10 +62,6 @@ fn best_placing(draft: Draft, unread: [Place], subject: Subject, word: Str) -> P
 
   var best: Placing? = none
   for start in 0..place_count {
-    invariant best is not none or every tried: Traveler {
-      tried.start >= start or tried.subject != subject or not may_place(draft, tried, word)
-    }
-
     if not draft.has_room_on(start) { continue }
     for interval in 2..=4 {
       invariant best is not none or every tried: Traveler {

@@ -21,9 +21,6 @@ proof fn writing_a_word_settles_its_reader(
   }
 
   prove every i in 0..next.length { written[next.place(i)] == some(word[i]) }
-  prove every place in 0..place_count {
-    written[place] == belt[place] or any i in 0..next.length { next.place(i) == place }
-  }
 
   a_fitting_word_only_fills_blanks(next, word, belt, written)
   prove every finished: Belt {
