@@ -16,8 +16,11 @@ The page is written in Stet, whose pages are experimental. It has been tried onl
 - Pick a traveler or a suitcase, and type. Type the whole word, straight over the letters that are already there. You may leave out a printed letter, unless the next one that you type is the same. The arrows move about, and Enter goes to the next unfinished word. A phone gets a keypad, and at 390 by 700 it shows the belt, the announcement, Hint, Run and the current traveler without scrolling.
 - After a reload, the cursor starts on the first traveler who doesn't read a word, if there is one.
 - Yellow letters are printed, and can't be changed. **Hint** prints one more, and can't be undone. Undo and Redo pass over any step that a hint has left with nothing to change, and are off when only those remain.
-- After a click or tap on Hint, Undo, Redo or Clear, Enter does what it does after typing. It presses a button that you've reached by Tab.
+- After a click or tap on Hint, Undo, Redo or Clear, or on a word or a cross in Peek, Enter does what it does after typing. It presses a button that you've reached by Tab.
 - Each traveler shows how many words still fit. **Peek** lists them, and a click writes one.
+- The cross beside a word in Peek **crosses it off** for that traveler. Their count leaves it out, and it stays under "Crossed off", whatever letters or hints follow, until a click there brings it back. Neither is a step for Undo, and neither can be done while the belt runs. By keyboard, the focus stays in the list.
+- Crosses are scratch work, and aren't saved. They go on a reload, on leaving the flight, even for the draft, and on Play it again. Undo, Redo, Clear and catching up with another tab leave them alone.
+- **A cross never makes anyone stuck.** Someone whose fitting words are all crossed off shows "0 words fit" and goes on waiting. If you type a crossed-off word, they still read it and can go home.
 - You can **run the belt** at any time. Whoever reads a word goes home, but comes back if you spoil it. Those at home sit a run out: they light nothing, ring no note and aren't named. A flight is cleared once everyone is home.
 - Tabs on the same flight share one game. If a tab is behind when you make a move, it drops that move and catches up.
 - If storage is full, the page says so and you can play on. Once there's room, your next move saves every game that the tab couldn't, and keeps what other tabs have saved. If one of them has saved the same flight meanwhile, its game wins and this tab catches up.
@@ -30,7 +33,7 @@ A word counts if it's on its subject's built-in list. The lists were written by 
 **Make a flight** opens your one draft, which outlasts leaving and reloading. A flight that you make is a charter.
 
 - Add, change or remove up to seven travelers, on different marks. Changing or removing one leaves the letters alone. They're listed by their marks, and take their names from them.
-- Typing, counts, being stuck and Peek work as in play, but there's no Hint and no run. A suitcase that nobody reads can be picked, lettered and erased too.
+- Typing, counts, being stuck and Peek work as in play, but there's no Hint, no run and no crossing off. A suitcase that nobody reads can be picked, lettered and erased too.
 - **Print** marks or unmarks the suitcase at the cursor, if it has a letter. Here a key or a Peek word goes straight over a printed letter, and the suitcase stays printed. Erasing it unmarks it.
 - **Find a word** lists each word on a subject that a new traveler could read from a free mark without changing a letter. While any suitcase has no reader, the route has to reach one. A word is shown once, at the placing that shares the most letters with the belt, then the lowest mark, then the smallest interval. Those that share most come first, and then it's alphabetical. A click adds the traveler and writes the word, as one step. With seven travelers there's none.
 - **Start afresh** empties the draft. Undo and Redo cover that, and every other change.
