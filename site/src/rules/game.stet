@@ -1,5 +1,6 @@
 // A puzzle that's being played.
 import ./belt { Belt, Place, all_places, is_part_of, place_after, place_count }
+import ./crosses { Crosses }
 import ./puzzle { Puzzle }
 import ./running
 import ./scene { Scene }
@@ -190,9 +191,9 @@ fn overlay(top: Belt, beneath: Belt) -> Belt {
 }
 
 // Peek never tells the player that the right word is ruled out.
-pub proof fn the_answer_is_never_ruled_out(game: Game, who: Int) {
+pub proof fn the_answer_is_never_ruled_out(game: Game, who: Int, crosses: Crosses) {
   require 0 <= who < game.puzzle.travelers.size
-  claim every word in game.scene().choices(who).ruled_out {
+  claim every word in game.scene().choices(who, crosses).ruled_out {
     not game.puzzle.travelers[who].fits(word, game.puzzle.solution)
   }
 }

@@ -1,5 +1,6 @@
 // The travelers and the letters that are in sight, whether a flight is being played or made.
 import ./belt { Belt, Place, is_part_of }
+import ./crosses { Crosses }
 import ./travelers { Mood, Traveler }
 
 pub type Scene {
@@ -23,35 +24,59 @@ pub fn Scene.readers_of(self, place: Place) -> List<Int> {
   @everyone().filter(who => @travelers[who].route().has(place))
 }
 
+// The words that a traveler's count is of.
+pub fn Scene.words_left(self, who: Int, crosses: Crosses) -> List<Text> {
+  spec reader = @travelers[who]
+  claim result == reader.subject.words()
+    .filter(word => reader.fits(word, @letters) and not crosses.has(who, word))
+
+  @travelers[who].fitting_words(@letters).filter(word => not crosses.has(who, word))
+}
+
 // A subject's words of the right length. `clashing` ones fit the printed letters, but not the
 // player's.
-pub data Choices { fitting: List<Text>, clashing: List<Text>, ruled_out: List<Text> }
+pub data Choices {
+  fitting: List<Text>,
+  clashing: List<Text>,
+  ruled_out: List<Text>,
+  crossed_off: List<Text>,
+}
 
-pub fn Scene.choices(self, who: Int) -> Choices {
+pub fn Scene.choices(self, who: Int, crosses: Crosses) -> Choices {
   spec reader = @travelers[who]
   spec listed = reader.subject.words()
-  claim result.fitting == listed.filter(word => reader.fits(word, @letters))
+  spec kept = listed.filter(word => not crosses.has(who, word))
+  claim result.fitting == @words_left(who, crosses)
   claim every word: Text {
     result.clashing.has(word)
-      == (listed.has(word) and reader.fits(word, @printed) and not reader.fits(word, @letters))
+      == (kept.has(word) and reader.fits(word, @printed) and not reader.fits(word, @letters))
   }
 
   claim every word: Text {
     result.ruled_out.has(word)
-      == (listed.has(word) and word.size == reader.length and not reader.fits(word, @printed))
+      == (kept.has(word) and word.size == reader.length and not reader.fits(word, @printed))
   }
+
+  // No letter or hint has a say in this group.
+  claim result.crossed_off
+    == listed.filter(word => word.size == reader.length and crosses.has(who, word))
 
   // No word is lost between the groups, or is in two of them.
   claim every word in listed {
-    Int(result.fitting.has(word)) + Int(result.clashing.has(word)) + Int(result.ruled_out.has(word))
+    Int(result.fitting.has(word))
+        + Int(result.clashing.has(word))
+        + Int(result.ruled_out.has(word))
+        + Int(result.crossed_off.has(word))
       == Int(word.size == reader.length)
   }
 
   traveler = @travelers[who]
   words = traveler.subject.words().filter(word => word.size == traveler.length)
+  others = words.filter(word => not crosses.has(who, word) and not traveler.fits(word, @letters))
   Choices {
-    fitting: traveler.fitting_words(@letters),
-    clashing: traveler.fitting_words(@printed).filter(word => not traveler.fits(word, @letters)),
-    ruled_out: words.filter(word => not traveler.fits(word, @printed)),
+    fitting: @words_left(who, crosses),
+    clashing: others.filter(word => traveler.fits(word, @printed)),
+    ruled_out: others.filter(word => not traveler.fits(word, @printed)),
+    crossed_off: words.filter(word => crosses.has(who, word)),
   }
 }

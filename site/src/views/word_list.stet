@@ -1,9 +1,10 @@
 // The selected traveler's words. It gives a lot away, so it stays shut until the player opens it.
 import ../hall
+import ../rules/crosses { Crosses }
 import ./wording
 
 pub view WordList(who: Int) {
-  live choices = hall.scene.choices(who)
+  live choices = hall.scene.choices(who, Crosses())
   live name = wording.name(who)
 
   <details class="word-list">
