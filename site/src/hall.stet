@@ -3,10 +3,12 @@ import ./address
 import ./play  // This comes before making, so that the save is read before a game needs it.
 import ./making
 import ./rules/belt { Letter, Place }
+import ./rules/crosses { Crosses }
 import ./rules/cursor { Cursor }
 
 pub live is_making = address.screen == :draft
 pub live scene = if @is_making { making.scene } else { play.scene }
+pub live crosses = if @is_making { Crosses() } else { play.crosses }
 pub live can_edit = @is_making or play.can_edit
 pub live cursor: Cursor? = if @is_making { making.cursor } else { play.cursor }
 

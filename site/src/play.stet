@@ -5,6 +5,7 @@ import ./address
 import ./progress
 import ./rules/belt { Belt, Letter, Place, blank_belt }
 import ./rules/charter { Charter }
+import ./rules/crosses { Crosses }
 import ./rules/cursor { Cursor }
 import ./rules/flights { Flight, first_flight }
 import ./rules/game { Game }
@@ -32,6 +33,9 @@ pub var cursor = Cursor.at_first_unsatisfied(@game.scene())
 pub var news = News.nothing
 var history = History<Belt>.new()
 
+// These last until the player leaves the flight or plays it again, whatever other tabs do to it.
+pub var crosses = Crosses()
+
 // How many places the belt has moved, while it's running.
 pub var moved: F64? = none
 
@@ -50,7 +54,10 @@ task follow_address {
   match address.screen {
     :night => router.replace(address.of_flight(@flight))
     :charter => {}
-    :damaged_link | :draft => stop_run()
+    :damaged_link | :draft => {
+      stop_run()
+      @crosses = Crosses()
+    }
   }
 }
 
@@ -63,6 +70,7 @@ fn board(nightly: Flight, linked: Charter?) {
   if nightly == @flight and linked == @charter { return }
   @flight = nightly
   @charter = linked
+  @crosses = Crosses()
   begin(saved_game())
 }
 
@@ -72,7 +80,9 @@ fn saved_game() -> Game {
 
 pub fn start_over() {
   fresh = Game(@game.puzzle)
-  if progress.save(@trip, fresh) { begin(fresh) }
+  if not progress.save(@trip, fresh) { return }
+  @crosses = Crosses()
+  begin(fresh)
 }
 
 pub fn follow_other_tab() {
@@ -110,6 +120,14 @@ pub fn backspace() {
 
 pub fn write_word(word: Str) {
   if @can_edit { reletter(@traveler.write(word, @game.letters)) }
+}
+
+pub fn cross_off(word: Str) {
+  if @can_edit { @crosses.cross_off(@cursor.who, word) }
+}
+
+pub fn bring_back(word: Str) {
+  if @can_edit { @crosses.bring_back(@cursor.who, word) }
 }
 
 pub fn clear() {

@@ -136,7 +136,7 @@ test "CARP is an animal, and clears a flight that was built from WASP" {
   expect shown_belt(tab) == "PP.......PAT." and verdicts(tab)[2] == "2 words fit"
   tab.click(css("summary"))
   type_words(tab, "poppy japan ")
-  expect tab.texts(css(".fitting button")) == ["CARP", "WASP"]
+  expect tab.texts(css(".fitting .word")) == ["CARP", "WASP"]
   type_words(tab, "{animal} tuna")
   expect shown_belt(tab) == belt and tab.is_disabled("Hint")
   tab.press("enter")

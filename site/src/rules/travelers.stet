@@ -55,7 +55,8 @@ pub fn Traveler.fitting_words(self, belt: Belt) -> List<Text> {
 
   claim result.size == @subject.words().count(word => @fits(word, belt))
 
-  // Nobody is left waiting with "0 words fit", or called stuck while Peek offers them a word.
+  // Nobody is left waiting with "0 words fit", unless the player has crossed off all that do, and
+  // nobody is called stuck while Peek offers them a word.
   claim result.is_empty() == (@mood(belt) == :stuck)
 
   @subject.words().filter(word => @fits(word, belt))

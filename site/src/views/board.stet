@@ -32,7 +32,7 @@ pub view TravelerCard(who: Int, traveler: Traveler) {
     </div>
     <span class="verdict">
       match @mood {
-        :waiting => <Prospects count={traveler.fitting_words(hall.scene.letters).size}/>
+        :waiting => <Prospects count={hall.scene.words_left(who, hall.crosses).size}/>
         :stuck => { <Icon name={icons.circle_x}/> "stuck" }
         :satisfied if hall.is_home(who) => { <Icon name={icons.house}/> "home" }
         :satisfied => { <Icon name={icons.check}/> "ready" }

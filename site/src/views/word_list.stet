@@ -1,16 +1,21 @@
 // The selected traveler's words. It gives a lot away, so it stays shut until the player opens it.
+import icons { Icon }
 import ../hall
-import ../rules/crosses { Crosses }
+import ../play
 import ./wording
 
 pub view WordList(who: Int) {
-  live choices = hall.scene.choices(who, Crosses())
+  live choices = hall.scene.choices(who, hall.crosses)
   live name = wording.name(who)
 
   <details class="word-list">
     <summary>"Peek at {@name}'s word list"</summary>
     <div class="groups">
-      if @choices.fitting.is_empty() { <p>"No word fits the letters that are there now."</p> }
+      if hall.scene.mood(who) == :stuck {
+        <p>"No word fits the letters that are there now."</p>
+      } else if @choices.fitting.is_empty() {
+        <p>"Every word that fits is crossed off."</p>
+      }
       <Group kind="fitting" title="Fit the belt" words={@choices.fitting}/>
       <Group
         kind="clashing"
@@ -24,6 +29,7 @@ pub view WordList(who: Int) {
         <h2>"Ruled out by printed letters"</h2>
         <p class="ruled-out">{@choices.ruled_out.join(" ")}</p>
       }
+      <CrossedOff words={@choices.crossed_off}/>
     </div>
   </details>
 }
@@ -33,7 +39,36 @@ view Group(kind: Literal, title: Str, words: [Text]) {
   <h2>{title}</h2>
   <div class="words {kind}">
     for word in words {
-      <button class="small" disabled={not hall.can_edit} on.click={hall.write_word(word)}>
+      <span class="choice">
+        <button class="word small" disabled={not hall.can_edit} on.click={hall.write_word(word)}>
+          {word}
+        </button>
+        if not hall.is_making {
+          <button
+            class="cross small"
+            aria-label="Cross off {word}"
+            disabled={not hall.can_edit}
+            on.click={play.cross_off(word)}
+          >
+            <Icon name={icons.x}/>
+          </button>
+        }
+      </span>
+    }
+  </div>
+}
+
+view CrossedOff(words: [Text]) {
+  if words.is_empty() { return }
+  <h2>"Crossed off"</h2>
+  <div class="words crossed-off">
+    for word in words {
+      <button
+        class="word small"
+        aria-label="Bring back {word}"
+        disabled={not hall.can_edit}
+        on.click={play.bring_back(word)}
+      >
         {word}
       </button>
     }

@@ -16,21 +16,21 @@ test "a stuck traveler's list shows what would fit if the player's letters were 
   type_words(tab, " yex")
   tab.click("Peek at Bo's word list")
   expect tab.is_visible("No word fits the letters that are there now.")
-  expect tab.texts(css(".clashing button")) == ["YEMEN"]
+  expect tab.texts(css(".clashing .word")) == ["YEMEN"]
   expect tab.texts(css(".ruled-out"))[0].starts_with("BENIN BURMA CHILE CHINA CONGO EGYPT")
   tab.click("YEMEN")
-  expect tab.texts(css(".fitting button")) == ["YEMEN"] and tab.count(css(".clashing")) == 0
+  expect tab.texts(css(".fitting .word")) == ["YEMEN"] and tab.count(css(".clashing")) == 0
 }
 
 test "each group has its own words, and the list follows the selected traveler" {
   tab = open_tab("/?night=1&flight=6")
   tab.click(css("summary"))
-  expect tab.texts(css(".fitting button")) == ["RHEA", "WREN"]
+  expect tab.texts(css(".fitting .word")) == ["RHEA", "WREN"]
 
   // This vehicle has three letters, and the A in the middle is printed.
   tab.click(css(".board .who-4 .about"))
   tab.press("c")
-  expect tab.texts(css(".fitting button")) == ["CAB", "CAR"]
-  expect tab.texts(css(".clashing button")) == ["VAN"]
+  expect tab.texts(css(".fitting .word")) == ["CAB", "CAR"]
+  expect tab.texts(css(".clashing .word")) == ["VAN"]
   expect tab.texts(css(".ruled-out")) == ["ARK BUS JET TUG"]
 }
