@@ -14,6 +14,8 @@ const lena = 1
 const mei = 2
 const nico = 3
 
+type Gesture = click | double_click | tap
+
 test "the ticket's first five cases, which follow one another" {
   tab = open_muted(hanoi)
   peek_at(tab, lena)
@@ -40,7 +42,8 @@ test "the ticket's first five cases, which follow one another" {
   expect verdicts(tab)[nico] == "4 words fit"
   peek_at(tab, lena)
   tab.click("SPINE")
-  expect shown_belt(tab) == ".ES..PLRI..N."
+  tab.press("enter")
+  expect shown_belt(tab) == ".ES..PLRI..N." and tab.has_text(css(".board .selected"), "Mei")
   peek_at(tab, nico)
   expect verdicts(tab)[nico] == "2 words fit"
   expect fitting(tab) == "LING LION" and clashing(tab) == "LOON LYNX"
@@ -155,6 +158,79 @@ test "nothing is crossed off or brought back while the belt runs" {
   expect tab.is_disabled("Cross off SPINE") and tab.is_disabled("Bring back SCALP")
   tab.click("Skip ahead")
   expect not tab.is_disabled("Cross off SPINE") and not tab.is_disabled("Bring back SCALP")
+}
+
+test "a click, a double click or a tap in Peek acts on one word, and Enter then goes on" {
+  set_time_limit(120s)
+  (target, belt, crossed) = each(
+    ("SINEW", ".WS..ILRN..E.", "SCALP SKULL"),
+    ("Cross off SINEW", hanoi_belt, "SCALP SINEW SKULL"),
+    ("Bring back SCALP", hanoi_belt, "SKULL"),
+  )
+
+  tab = open_muted(hanoi)
+  peek_at(tab, lena)
+  cross_off_each(tab, "SCALP SKULL")
+  match each(Gesture.all) {
+    :click => tab.click(target)
+    :double_click => tab.double_click(target)
+    :tap => tab.tap(target)
+  }
+
+  tab.press("enter")
+  expect shown_belt(tab) == belt and tab.has_text(css(".board .selected"), "Mei")
+  peek_at(tab, lena)
+  expect crossed_off(tab) == crossed
+}
+
+test "Enter goes on after a click on a word in a draft's Peek too" {
+  tab = open_with_draft(panda_draft([]))
+  tab.click("Suitcase 13")
+  tab.press("backspace")
+  peek_at(tab, 2)
+  tab.click("PANDA")
+  tab.press("enter")
+  expect tab.has_text(css(".board .selected"), "Kofi")
+}
+
+test "the keyboard stays in the list, to the last cross and the last word that's brought back" {
+  key = each("enter", "space")
+  tab = open_muted(hanoi)
+  peek_at(tab, lena)
+  while not tab.is_focused("Cross off SKULL") { tab.press("tab") }
+  for next in ["SPINE", "SINUS", "SINEW", "SCALP"] {
+    tab.press(key)
+    expect tab.is_focused("Cross off {next}")
+  }
+
+  for next in ["SCALP", "SINEW", "SINUS", "SKULL", "SPINE"] {
+    tab.press(key)
+    expect tab.is_focused("Bring back {next}")
+  }
+
+  tab.press(key)
+  expect tab.is_focused("Cross off SCALP") and verdicts(tab)[lena] == "5 words fit"
+  expect shown_belt(tab) == hanoi_belt and tab.has_text(css(".board .selected"), "Lena")
+}
+
+test "a click takes Enter back from a cross that Tab had reached" {
+  tab = open_muted(hanoi)
+  peek_at(tab, lena)
+  tab.focus("Cross off SCALP")
+  tab.click("Cross off SPINE")
+  tab.press("enter")
+  expect tab.has_text(css(".board .selected"), "Mei") and verdicts(tab)[lena] == "4 words fit"
+}
+
+test "a tap in Peek doesn't scroll a phone's page" {
+  set_time_limit(120s)
+  phone = open_on_phone("/?c={panda_code}")
+  phone.tap(css("summary"))
+  phone.tap("Cross off PENGUIN")
+  before = phone.bounding_box(css("summary"))
+  phone.tap("Cross off PEACOCK")
+  expect phone.bounding_box(css("summary")) == before
+  expect phone.bounding_box(css("header")).y < 0.0
 }
 
 fn peek_at(tab: BrowserTab, who: Int) {

@@ -2,7 +2,11 @@
 import icons { Icon }
 import ../hall
 import ../play
+import ./controls { give_enter_back }
 import ./wording
+
+const cross_buttons: Str = ".word-list .cross"
+const crossed_words: Str = ".word-list .crossed-off .word"
 
 pub view WordList(who: Int) {
   live choices = hall.scene.choices(who, hall.crosses)
@@ -40,18 +44,11 @@ view Group(kind: Literal, title: Str, words: [Text]) {
   <div class="words {kind}">
     for word in words {
       <span class="choice">
-        <button class="word small" disabled={not hall.can_edit} on.click={hall.write_word(word)}>
-          {word}
-        </button>
+        <ListButton kind="word" on.use={hall.write_word(word)}>{word}</ListButton>
         if not hall.is_making {
-          <button
-            class="cross small"
-            aria-label="Cross off {word}"
-            disabled={not hall.can_edit}
-            on.click={play.cross_off(word)}
-          >
+          <ListButton kind="cross" aria-label="Cross off {word}" on.use={cross_off(word)}>
             <Icon name={icons.x}/>
-          </button>
+          </ListButton>
         }
       </span>
     }
@@ -63,14 +60,48 @@ view CrossedOff(words: [Text]) {
   <h2>"Crossed off"</h2>
   <div class="words crossed-off">
     for word in words {
-      <button
-        class="word small"
-        aria-label="Bring back {word}"
-        disabled={not hall.can_edit}
-        on.click={play.bring_back(word)}
-      >
+      <ListButton kind="word" aria-label="Bring back {word}" on.use={bring_back(word)}>
         {word}
-      </button>
+      </ListButton>
     }
   </div>
+}
+
+// The mouse never gives this the focus. The second half of a double click is dropped if it lands on
+// a word that has just moved there, and would otherwise leave Enter with that word.
+view ListButton(kind: Literal, children: view(), on.use, ...button) {
+  <button
+    class="{kind} small"
+    disabled={not hall.can_edit}
+    on.mousedown={event.prevent_default()}
+    on.click={
+      on.use()
+      give_enter_back(event)
+    }
+    ...
+  >
+    children()
+  </button>
+}
+
+fn cross_off(word: Str) {
+  pass_focus_on(cross_buttons, crossed_words)
+  play.cross_off(word)
+}
+
+fn bring_back(word: Str) {
+  pass_focus_on(crossed_words, cross_buttons)
+  play.bring_back(word)
+}
+
+// The button that a key has pressed is about to go. The focus goes to the next that's like it, or
+// else the one before, or else the first of the others.
+fn pass_focus_on(alike: Str, others: Str) {
+  buttons = Window.find(alike, "")
+  at = buttons.find_where(((_, has_focus)) => has_focus) else return
+  if buttons.size > 1 {
+    Window.focus_match(alike, min(at, buttons.size - 2))
+  } else {
+    Window.focus_match(others, 0)
+  }
 }
