@@ -10,6 +10,12 @@ test "the basics are on the page for the first flight only" {
   expect not tab.is_visible(css(".basics"))
 }
 
+test "the help explains crossing off" {
+  tab = open_tab("/")
+  tab.click("How to play")
+  expect tab.has_text(css(".help"), "Cross off a word that leads nowhere.")
+}
+
 test "typing doesn't reach the belt until the help is closed" {
   tab = open_tab("/")
   tab.click("How to play")
