@@ -82,6 +82,77 @@ test "a flight that's played at random in two tabs agrees with a plain model, un
   }
 }
 
+test "words that are crossed off at random agree with a plain model, as two tabs change the belt" {
+  set_time_limit(120s)
+  var rng = random.new(each(1..=3))
+  (tab, other) = (open_muted("/?night=1&flight=3"), open_muted("/?night=1&flight=3"))
+  var model = Model {
+    letters: opening.bytes,
+    printed: opening.bytes,
+    is_home: List.filled(4, false),
+  }
+
+  var crossed = List.filled(routes.size, List<Text>())
+  tab.click(css("summary"))
+  for _ in 0..40 {
+    (who, place) = (rng.below(routes.size), rng.below(13))
+    tab.click(css(".board .who-{who} .about"))
+    groups = model.peek(who, crossed[who])
+    match rng.below(10) {
+      0..=3 => if rng.choice(groups[0] + groups[1]) is some(word) {
+        tab.click("Cross off {word}")
+        crossed[who].push(word)
+      }
+      4 | 5 => if rng.choice(groups[3]) is some(word) {
+        tab.click("Bring back {word}")
+        crossed[who].retain(one => one != word)
+      }
+      6 => model.type_letter(tab, place, 'E')
+      7 | 8 => model.type_letter(other, place, answer[place])
+      else => model.take_hint(tab)
+    }
+
+    model.expect_shown_in(other)
+    expect shown_belt(tab) == model.letters.utf8_lossy()
+    for anyone, words in crossed { model.expect_peek_in(tab, anyone, words) }
+  }
+}
+
+// Peek's four groups, in order.
+fn Model.peek(self, who: Int, crossed: [Text]) -> List<List<Text>> {
+  (subject, suitcases) = routes[who]
+  var groups = List.filled(4, List<Text>())
+  for word in subject.words().sorted() {
+    if word.size != suitcases.size { continue }
+    group = if crossed.has(word) {
+      3
+    } else if matches(word, suitcases.map(number => @letters[number - 1]).utf8_lossy()) {
+      0
+    } else if matches(word, suitcases.map(number => @printed[number - 1]).utf8_lossy()) {
+      1
+    } else {
+      2
+    }
+
+    groups[group].push(word)
+  }
+
+  groups
+}
+
+fn Model.expect_peek_in(self, tab: BrowserTab, who: Int, crossed: [Text]) {
+  groups = @peek(who, crossed)
+  tab.click(css(".board .who-{who} .about"))
+  for at, words in [".fitting .word", ".clashing .word", ".ruled-out", ".crossed-off .word"] {
+    expect tab.texts(css(words)).join(" ") == groups[at].join(" ")
+  }
+
+  expect verdicts(tab)[who] == match @verdict(who) {
+    "stuck" | "ready" => @verdict(who)
+    else => groups[0].size.with_noun("word fits", "words fit")
+  }
+}
+
 fn Model.wrong_places(self) -> List<Int> {
   List.filled_by(13, place => place).filter(place => @letters[place] != answer[place])
 }
