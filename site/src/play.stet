@@ -122,11 +122,16 @@ pub fn write_word(word: Str) {
   if @can_edit { reletter(@traveler.write(word, @game.letters)) }
 }
 
+// Neither of these is a move, so neither changes a letter or the save.
 pub fn cross_off(word: Str) {
+  claim Game.reletter never called and progress.save never called
+
   if @can_edit { @crosses.cross_off(@cursor.who, word) }
 }
 
 pub fn bring_back(word: Str) {
+  claim Game.reletter never called and progress.save never called
+
   if @can_edit { @crosses.bring_back(@cursor.who, word) }
 }
 

@@ -30,7 +30,9 @@ pub fn Scene.words_left(self, who: Int, crosses: Crosses) -> List<Text> {
   claim result == reader.subject.words()
     .filter(word => reader.fits(word, @letters) and not crosses.has(who, word))
 
-  @travelers[who].fitting_words(@letters).filter(word => not crosses.has(who, word))
+  traveler = @travelers[who]
+  traveler.subject.words()
+    .filter(word => traveler.fits(word, @letters) and not crosses.has(who, word))
 }
 
 // A subject's words of the right length. `clashing` ones fit the printed letters, but not the
@@ -45,16 +47,21 @@ pub data Choices {
 pub fn Scene.choices(self, who: Int, crosses: Crosses) -> Choices {
   spec reader = @travelers[who]
   spec listed = reader.subject.words()
-  spec kept = listed.filter(word => not crosses.has(who, word))
   claim result.fitting == @words_left(who, crosses)
   claim every word: Text {
     result.clashing.has(word)
-      == (kept.has(word) and reader.fits(word, @printed) and not reader.fits(word, @letters))
+      == (listed.has(word)
+        and not crosses.has(who, word)
+        and reader.fits(word, @printed)
+        and not reader.fits(word, @letters))
   }
 
   claim every word: Text {
     result.ruled_out.has(word)
-      == (kept.has(word) and word.size == reader.length and not reader.fits(word, @printed))
+      == (listed.has(word)
+        and not crosses.has(who, word)
+        and word.size == reader.length
+        and not reader.fits(word, @printed))
   }
 
   // No letter or hint has a say in this group.
@@ -71,12 +78,29 @@ pub fn Scene.choices(self, who: Int, crosses: Crosses) -> Choices {
   }
 
   traveler = @travelers[who]
-  words = traveler.subject.words().filter(word => word.size == traveler.length)
-  others = words.filter(word => not crosses.has(who, word) and not traveler.fits(word, @letters))
+  words = traveler.subject.words()
+  kept = words.filter(word => word.size == traveler.length and not crosses.has(who, word))
   Choices {
     fitting: @words_left(who, crosses),
-    clashing: others.filter(word => traveler.fits(word, @printed)),
-    ruled_out: others.filter(word => not traveler.fits(word, @printed)),
-    crossed_off: words.filter(word => crosses.has(who, word)),
+    clashing: kept.filter(
+      word => traveler.fits(word, @printed) and not traveler.fits(word, @letters)
+    ),
+    ruled_out: kept.filter(word => not traveler.fits(word, @printed)),
+    crossed_off: words.filter(word => word.size == traveler.length and crosses.has(who, word)),
   }
+}
+
+// A traveler's count and Peek go by their own crosses, as those are now. So a cross for anyone else
+// changes nothing for them, and nor does one that has been taken back.
+pub proof fn only_their_own_crosses_count(scene: Scene, who: Int, one: Crosses, other: Crosses) {
+  require 0 <= who < scene.travelers.size
+  require every word: Text { one.has(who, word) == other.has(who, word) }
+  claim scene.words_left(who, one) == scene.words_left(who, other)
+  claim scene.choices(who, one) == scene.choices(who, other)
+}
+
+pub proof fn with_no_crosses_every_fitting_word_counts(scene: Scene, who: Int, crosses: Crosses) {
+  require 0 <= who < scene.travelers.size
+  require every word: Text { not crosses.has(who, word) }
+  claim scene.words_left(who, crosses) == scene.travelers[who].fitting_words(scene.letters)
 }
