@@ -79,7 +79,8 @@ These are proved, for every belt and every traveler, whatever the lists hold.
 
 - **A traveler reads exactly the places reached by counting their interval round the loop,** from their mark, and never reads one twice. Counting the suitcases that pass on the running belt gives the same letters, and a run is long enough for everyone to finish.
 - **A traveler is stuck exactly when no word on their list, original or added, fits the letters placed.** So nobody is called stuck who could be satisfied just by filling in blanks.
-- A traveler's count is the number of words on their list that fit. Peek puts each listed word of the right length in just one group: it fits, it clashes only with the player's letters, or a printed letter rules it out. The word that the flight was built from is never ruled out.
+- A traveler's count is the number of words on their list that fit and aren't crossed off. Peek puts each listed word of the right length in just one group: it's crossed off, or else it fits, it clashes only with the player's letters, or a printed letter rules it out. The word that the flight was built from is never ruled out, though it can be crossed off.
+- Crossing a word off or bringing it back changes that one cross. A traveler's count and Peek go by their own crosses alone, so a cross changes nothing for anyone else, and once they're all taken back it's as if there had been none.
 - Any nightly flight that gets built has exactly one solution by the original words, and travelers accept all of those words.
 - After a run, exactly those who read a word are at home. Nobody who's there already notices a suitcase. Typing and hints send nobody home, and bring back just those whose word they spoil.
 - A flight is cleared exactly when everyone is home, and nobody starts there. So it takes a run, and a run clears it if and only if every reading works at once.
@@ -99,7 +100,7 @@ This is checked each time that a puzzle is built.
 
 - **Every puzzle has a complete working belt behind it,** whatever address opened it. A nightly one's is made of original words, and a charter's may have added ones. Its printed letters come from that belt, and each suitcase has a reader. It's proved that no puzzle can be made without passing the check, and that the check refuses no such puzzle. That the builder always passes it, and doesn't panic there, is only tested.
 
-The proofs stop at the edge of rules/, and say nothing of a call that panics or never ends. Beyond that, the compiler checks that building a flight never asks for the list that has the added words, and nine claims in app.stet. Apart from resuming what the browser has stored, only the page's functions for a run can send people home, only the row of controls with Hint can print a letter, and only the tag with Play it again can start a game afresh. Only a move in play saves a game, and only a change to the draft saves that.
+The proofs say nothing of a call that panics or never ends. They stop at the edge of rules/, but for two in play.stet: crossing off and bringing back neither reletter the belt nor save a game. Beyond that, the compiler checks that building a flight never asks for the list that has the added words, and nine claims in app.stet. Apart from resuming what the browser has stored, only the page's functions for a run can send people home, only the row of controls with Hint can print a letter, and only the tag with Play it again can start a game afresh. Only a move in play saves a game, and only a change to the draft saves that.
 
 These are only tested.
 
@@ -108,7 +109,8 @@ These are only tested.
 - The lists are read correctly, and hold words of three to seven letters. Nothing checks that a word belongs to its subject.
 - The page shows what the rules say: the letters, the routes, the counts, Peek's groups, who's stuck, and who lights up, leaves and is named in a run. Each control makes the right move, and whole flights are played at random in two tabs beside a plain model.
 - Leaving out printed letters, which letter Backspace picks, the cursor's other moves, Undo and Redo, that a hint prefers the suitcase at the cursor, addresses and a phone's width.
-- What Enter does after a click, a tap or Tab. The keypad hides nothing that Tab reaches, and a cleared flight keeps the focus on Next flight.
+- Crossing off on the page: the alphabetical order, when crosses go and when they stay, that they leave Undo and the stored text alone and make nobody stuck, and that a run or a draft allows none. It's tried at random beside a plain model, while two tabs change the belt.
+- What Enter does after a click, a tap or Tab, and where the focus goes in Peek. The keypad hides nothing that Tab reaches, and a cleared flight keeps the focus on Next flight.
 - A save reaches the browser's storage and comes back, and one that's already there still opens. No move erases another tab's save, even before this tab has heard of it. A tab saves again after storage was full, which is tried at random in two tabs beside a plain model.
 - Whatever JSON takes the place of any part of one flight's save, the other flights keep their games and marks. That goes for a charter's too, and a damaged draft costs no flight its game.
 - Making a flight on the page: its forms, typing, printing, Undo and Redo, the checks' wording, and that the link and the address carry the code. Find a word and the fifth check are also compared with brute force. Charters and the draft are tried in two tabs and with storage full, and a damaged link saves nothing.
@@ -125,6 +127,7 @@ Whose notes ring is tested, and that a run finishes with the sound on, but not h
 | rules/ | The rules and their claims, with no vars or views. Start with travelers.stet, puzzle.stet and game.stet |
 | rules/builder.stet | Letters a whole belt a word at a time, and then picks letters to print that leave one solution |
 | rules/scene.stet, cursor.stet | What a game and a draft have in common: Peek and typing |
+| rules/crosses.stet | The words that are crossed off, which are no part of a game or its save |
 | rules/draft.stet, finder.stet, checks.stet, charter.stet | The draft, Find a word, the five checks and the link's code |
 | rules/proofs/ | Why the two searches overlook no solution, and why a code reads back |
 | rules/words/ | The original lists, which are frozen. Puzzles are built from each file's first paragraph, and the second is accepted too |
