@@ -43,7 +43,7 @@ view FinerPoints() {
       "Peek at it whenever you like. A few flights have more than one solution, and any will do."
     </Point>
     <Point icon={icons.x} lead="Cross off a word that leads nowhere.">
-      "Click the cross beside it in Peek, and the count leaves it out. Click it under “Crossed off” to bring it back. Crosses aren't saved."
+      "Click the cross beside it in Peek, and the count leaves it out. Click it under “Crossed off” to bring it back. Crosses aren't saved, and make nobody stuck."
     </Point>
     <Point icon={icons.plane_takeoff} lead="Make a flight to send to a friend.">
       "Add travelers until every suitcase has a reader. Then print enough letters to leave one solution, and you get a link."
