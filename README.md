@@ -75,34 +75,56 @@ That hides the answer from a glance, but not from someone who works it out.
 
 ## The rules that it keeps
 
-These are proved, for every belt and every traveler, whatever the lists hold.
+### Proved
 
-- **A traveler reads exactly the places reached by counting their interval round the loop,** from their mark, and never reads one twice. Counting the suitcases that pass on the running belt gives the same letters, and a run is long enough for everyone to finish.
-- **A traveler is stuck exactly when no word on their list, original or added, fits the letters placed.** So nobody is called stuck who could be satisfied just by filling in blanks.
-- A traveler's count is the number of words on their list that fit and aren't crossed off. Peek puts each listed word of the right length in just one group: it's crossed off, or else it fits, it clashes only with the player's letters, or a printed letter rules it out. The word that the flight was built from is never ruled out, though it can be crossed off.
-- Crossing a word off or bringing it back changes that one cross. A traveler's count and Peek go by their own crosses alone, so a cross changes nothing for anyone else, and once they're all taken back it's as if there had been none.
-- Any nightly flight that gets built has exactly one solution by the original words, and travelers accept all of those words.
-- After a run, exactly those who read a word are at home. Nobody who's there already notices a suitcase. Typing and hints send nobody home, and bring back just those whose word they spoil.
-- A flight is cleared exactly when everyone is home, and nobody starts there. So it takes a run, and a run clears it if and only if every reading works at once.
-- Printed letters and hints match the working belt, and stay put until the flight is played again. A hint prints one suitcase and leaves the others alone. Typing and running print nothing.
-- The suitcase that's picked for a hint is blank or wrong, and one is found whenever there is one. No mistake or hint makes a game impossible to finish.
-- A key that suits the suitcase at the cursor letters that one alone, and moves one place along the word. Backspace erases nothing but the suitcase where the cursor ends up.
-- A step that's found for Undo or Redo changes a suitcase that isn't printed. That none is overlooked is only tested.
-- When a tab that couldn't save takes in what's stored, it takes just the games or the draft that have changed there, keeps its others, and loses no mark for a cleared flight. Noticing the failure and saving again are only tested.
-- A game resumes from its save with the same letters, hints and people at home, given the same puzzle. No two flights have the same index to be saved under.
-- Recording a game in the save changes no other game, and not the draft. Recording a charter's changes nothing about any nightly flight, its mark or which is the latest.
-- A draft has at most seven travelers, on different marks and in the order of those. One is refused only if there's no room. Adding, changing or removing one leaves the letters and printing alone. Only a lettered suitcase can be printed, and new letters unmark just those that they erase.
-- Find a word lists a word exactly when a new traveler could read it from a free mark without changing a letter, by a route that reaches a suitcase with no reader if there is one. The placing that it gives is such a one, and taking it changes no letter that's there. Which placing is picked, the order and that no word comes twice are only tested.
-- **A draft passes exactly when all five checks hold,** with added words counted. A word that's named for the fifth really is that traveler's, and different, in another solution. Which check comes first, and whom the others name, are only tested.
-- **The code for a draft that passes opens exactly its travelers, printed letters and belt.** It has only digits, and no code that's cut short opens. A code opens exactly when the draft that's read from it passes checks 1 to 4. That the code has the form given above is only tested.
+These hold for every belt and every traveler, whatever the lists hold. They're about the rules behind the page. That the page shows them, that each control makes the right move for the right traveler, and that a save reaches the browser's storage and comes back, are only tested. No proof says anything about a call that panics or never ends.
 
-This is checked each time that a puzzle is built.
+Here the *working belt* is the one that a flight was built from. The *original words* are those that the nightly flights are built and judged by, and travelers accept *added words* too.
 
-- **Every puzzle has a complete working belt behind it,** whatever address opened it. A nightly one's is made of original words, and a charter's may have added ones. Its printed letters come from that belt, and each suitcase has a reader. It's proved that no puzzle can be made without passing the check, and that the check refuses no such puzzle. That the builder always passes it, and doesn't panic there, is only tested.
+**Reading and Peek**
 
-The proofs say nothing of a call that panics or never ends. They stop at the edge of rules/, but for two in play.stet: crossing off and bringing back neither reletter the belt nor save a game. Beyond that, the compiler checks that building a flight never asks for the list that has the added words, and nine claims in app.stet. Apart from resuming what the browser has stored, only the page's functions for a run can send people home, only the row of controls with Hint can print a letter, and only the tag with Play it again can start a game afresh. Only a move in play saves a game, and only a change to the draft saves that.
+- **A traveler reads exactly the places reached by counting their interval round the loop,** from their mark, and never reads one twice. On the running belt they notice the same letters, and a run is long enough for everyone to finish.
+- **A traveler is stuck exactly when no word on their list fits the letters placed.** So nobody is called stuck who could be satisfied just by filling in blanks.
+- A traveler's count is the number of words on their list that fit and aren't crossed off.
+- Peek puts each listed word of the right length in just one group: it's crossed off, or else it fits, it clashes only with the player's letters, or a printed letter rules it out. The working belt's word is never ruled out, though it can be crossed off.
+- Crossing a word off or bringing it back changes that one cross, and doesn't reletter the belt or save the game. A cross changes no other traveler's count or Peek. Once every cross is taken back, it's as if there had been none.
 
-These are only tested.
+**Playing**
+
+- A nightly flight has exactly one solution by the original words, and travelers accept all of those words. Added words can give it more.
+- After a run, exactly those who read a word are at home. Anyone who's at home already sits the run out. Typing and hints send nobody home, and bring back just those whose word they spoil.
+- A flight is cleared exactly when everyone is home, and nobody starts there. So it takes a run, with every reading working at once.
+- Printed letters and hints match the working belt, and no move changes or removes one until the flight is played again. A hint prints one suitcase and leaves the others alone. Typing and running print nothing.
+- A hint goes to a suitcase that's blank or differs from the working belt, and one is found whenever there is one. So it may replace a letter that's right in another solution.
+- No mistake or hint makes a game impossible to finish.
+- Typing on a suitcase that isn't printed, or typing its printed letter, puts the letter there and changes no other. The cursor then moves to the word's next letter, if there is one. Backspace erases nothing but the suitcase where the cursor ends up.
+- In play, Undo and Redo never stop at a step that would leave the belt as it is. That they stop at the right one is only tested.
+
+**Saving**
+
+- A game resumes from its save with the same letters, hints and people at home, as long as its puzzle is the same. No two nightly flights share a place in the save.
+- Saving a game changes no other game, and not the draft. Saving a charter's game also leaves alone which nightly flights are cleared, and which is the latest. That saving a nightly game keeps the other flights marked as cleared is only tested.
+- A tab that couldn't save takes any game or draft that another tab has saved since, in place of its own, so it can lose letters and hints there. It keeps the rest of its work, and every cleared flight stays marked. Noticing the failure and saving again are only tested.
+
+**Making a flight**
+
+- A draft has at most seven travelers, on different marks and listed by their marks. A new one is refused only if there are seven or the mark is taken. Adding, changing or removing one leaves the letters and printing alone.
+- Only a lettered suitcase can be printed. It stays printed when its letter is changed, but not when it's erased.
+- Find a word lists a word exactly when a new traveler could read it from a free mark without changing a letter. While any suitcase has no reader, the route has to reach one. The placing that's shown meets those rules, and choosing it changes no letter that's there. It's only tested that the placing is the best one, that choosing it adds the traveler and the word, and that the list is in order with no word twice.
+- **A draft passes exactly when all five checks hold,** with added words counted. When the fifth says that someone could read a different word, another solution really does give them that word. Which failure is shown first, and which travelers or suitcases the other checks name, are only tested.
+- **The link for a draft that passes opens exactly its travelers, printed letters and belt.** Its code has only digits, and doesn't open if it's cut short. A well-formed code opens exactly when it passes checks 1 to 4. That codes have the form given above, and that other malformed ones are refused, are only tested.
+
+### Checked by the compiler
+
+- Building a nightly flight never asks for the list that has the added words.
+- Apart from resuming a save, only a run sends people home, only the row of controls with Hint prints a letter in play, and only the panel with Play it again starts a game afresh.
+- Only a move in play or Play it again asks to save a game, and only a change to the draft asks to save that. After storage has been full, any of them also saves whatever else the tab couldn't.
+
+### Checked each time that a puzzle is built
+
+**Every puzzle has a complete working belt behind it,** whatever address opened it. Its printed letters come from that belt, and each suitcase has a reader. A nightly flight's belt has only original words, and a charter's may have added ones. It's proved that no puzzle can be made without passing this check, and that the check refuses no sound one. That every nightly flight passes it, and so opens without a panic, is only tested.
+
+### Only tested
 
 - All 2,190 flights can be built, and each is still the puzzle that it was. A brute-force search, which shares only the lists with the solver, also finds just the one solution of each by the original words.
 - The solver doesn't turn down a puzzle that has one solution, given the patience. It's compared with that search for two to seven travelers.
