@@ -41,3 +41,41 @@ Each of these is a known gap, or follows from what README.md says, but could hur
 - **Quick taps in one spot are dropped.** Six taps 0.3 s apart, on crosses that each move into the last one's place, crossed off three words. At 0.45 s all six counted.
 - **A link with one wrong digit may open a different charter, and not say that it's damaged.** README.md's example with `0416` for `0466` opens with one printed letter in place of two.
 - **Some real words leave a traveler stuck.** SHINS does for Lena on night 2, flight 3, though HANDS and KNEES are on her list.
+
+## 2027-01-08, a second review, at 6a8937f
+
+One small bug, on a phone. I found none in SPEC.md's three rules, and no panic. I didn't go back over the two bugs above.
+
+### What I tried
+
+I drove the built page in Chromium, and kept to what the first review doesn't mention.
+
+- Clearing each flight of a night by touch, and going on to the next. Widths from 320 to 2,560, a phone held sideways, forced colors and the accessibility tree.
+- All 2,190 flights on the page at 390 by 700. Each opens in under a second, its routes and counts match my own, and the keypad leaves Hint and Run clear for every traveler.
+- A run as it's drawn. Each traveler lights just their own suitcases, in order, as those pass their mark, and each starts one note in the browser's audio.
+- Keys inside dialogs, held keys, reduced motion, and Back to a page that the browser had kept alive, with and without unsaved letters.
+- About 10,000 random clicks, taps, keys and history steps in two tabs, through flights, a charter, the draft and its dialogs, checking the belt against the save.
+- Saves and open tabs from three older builds, a rollback, a killed browser, and a damaged save in full storage.
+
+I didn't try another browser, a real phone or a real screen reader.
+
+### Bugs
+
+**1. On a phone, Next flight opens the flight with the belt scrolled out of sight.**
+
+- Input: on a touch screen of 390 by 700, with nothing saved, open `/?night=1&flight=5`. Tap Hint until every reading works, then Run, and then Next flight. Don't scroll at any point.
+- Right answer: flight 6 shows its whole belt, as it does when it's opened by its address. README.md says that at 390 by 700 the page "shows the belt, the announcement, Hint, Run and the current traveler without scrolling".
+- What it did: flight 6 opens 302 pixels down the page, with the letters of nine suitcases, five of the seven travelers and the header above the top edge. Typing doesn't bring them back, so the player has to scroll up.
+- It happens after every flight of the night. After flights 1 to 6, the next one opens with 0, 3, 5, 7, 9 and 7 suitcases' letters hidden, and never with the header. Play it again on flight 6 leaves the whole belt out of sight.
+
+### For the owner to decide
+
+- **Whole right answers are still refused, as CARP once was.** On night 29, flight 1, SCOOTER, THROAT and HOST all cross, but Femi, who wants a job, is stuck. So it goes with SUB as a vehicle on 45/5, PRAM on 55/1, COKE as a drink on 105/3 and NAILS as a part of the body on 129/2. By my own search, about 500 missing words, some of them plurals or slang, give 164 flights such an answer.
+- **On a phone, the notice that storage is full covers 18 of the keypad's 28 keys,** until it's dismissed. Taps on A, N or Next do nothing, and a tap on M lands on Dismiss. After that, nothing shows that moves are still going unsaved, even on another flight.
+- **Coming back to a flight puts the cursor on someone who's at home.** On night 1, flight 1, type BREEZE and run the belt. Go to flight 2 and back, and type YEMEN. Ada comes back, stuck on BREYEE. After a reload, the cursor would have been on Bo.
+- **Enter types a letter after a click on the keypad.** At 900 by 700, click Y, E and M for Bo on that flight, and press Enter. He reads `YEMM·` and is stuck, and the cursor doesn't go on.
+- **Writing a word by keyboard can throw the focus out of Peek.** On night 2, flight 3, Tab to SCALP for Lena and press Enter, and then do the same for SPINE. The next Tab goes to Previous night, and it takes 22 to get back to SCALP's cross. Crossing off keeps the focus in the list.
+- **Peek keeps its scroll from one traveler to the next.** On night 1, flight 6, scroll Sami's list to its end and pick Rosa. Her list starts partway down, with "Fit the belt" and its first words out of sight.
+- **The keyboard can't reach a draft's suitcase that nobody reads.** After its reader is removed, only a click, Undo or Start afresh gets rid of the letter, which Find a word has to fit meanwhile.
+- **A screen reader isn't told which letters are printed, or where the cursor is in a word.** A printed letter and a typed one have the same kind of label, so "Yellow letters are printed" is no help.
+- **A tab from before charters does less harm than README.md's Limits say, but a rollback does just that.** Once a newer tab had saved a charter and a draft, the old one dropped neither. It said that it couldn't save, and its own later words went unsaved. A rollback and one move did drop both, and going forward again showed an empty draft with no message.
