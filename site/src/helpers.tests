@@ -4,7 +4,7 @@
 //   Bo    starts at 9,  every 2nd:  9 11 13 2 4     YEMEN
 //   Cleo  starts at 12, every 3rd:  12 2 5 8 11 1   HELMET
 import json
-import test_tabs { BrowserTab, css, open_blank_tab, open_tab }
+import test_tabs { BoundingBox, BrowserTab, css, open_blank_tab, open_tab }
 import ./rules/draft { Draft }
 
 pub const opening_belt = "..B...RMYEE.."
@@ -34,6 +34,21 @@ pub fn expect_on_first_screen(phone: BrowserTab, parts: [Text]) {
     expect box.y >= 0.0 and box.y + box.height <= 700.0
     expect not boxes[..at].any(other => other.overlaps(box))
   }
+}
+
+// What a phone has to show of a flight that isn't cleared.
+pub fn expect_flight_in_sight(phone: BrowserTab) {
+  expect_on_first_screen(phone, [
+    css(".carousel"), css(".announcement"), "Hint", "Run the belt", css(".keypad"),
+  ])
+  expect phone.is_visible(css(".keypad .traveler.selected"))
+}
+
+pub fn is_inside(inner: BoundingBox, outer: BoundingBox) -> Bool {
+  outer.x <= inner.x
+    and inner.x + inner.width <= outer.x + outer.width
+    and outer.y <= inner.y
+    and inner.y + inner.height <= outer.y + outer.height
 }
 
 // Presses a key for each letter, and Enter for each space.
