@@ -51,6 +51,9 @@ task follow_address {
   restart on router.url
 
   board(address.flight() else @flight, address.charter)
+
+  // The router does this too, but a cleared flight's "Next flight" then pulls the page down.
+  if router.arrival == :pushed { show_from_top() }
   match address.screen {
     :night => router.replace(address.of_flight(@flight))
     :charter => {}
@@ -64,6 +67,7 @@ task follow_address {
 pub fn open(chosen: Flight) {
   board(chosen, none)
   router.replace(address.of_flight(chosen))
+  show_from_top()
 }
 
 fn board(nightly: Flight, linked: Charter?) {
@@ -83,7 +87,10 @@ pub fn start_over() {
   if not progress.save(@trip, fresh) { return }
   @crosses = Crosses()
   begin(fresh)
+  show_from_top()
 }
+
+fn show_from_top() { Window.scroll("html", 0, 0) }
 
 pub fn follow_other_tab() {
   theirs = progress.resume(@trip, @game.puzzle)

@@ -15,7 +15,9 @@ pub view HelpButton() {
       <Basics/>
       <FinerPoints/>
       <shortcuts.Sheet class="wide-only" commands={keys.commands}/>
-      <button class="primary" on.click={@is_open = false}>"Back to the belt"</button>
+      <div class="way-out">
+        <button class="primary" on.click={@is_open = false}>"Back to the belt"</button>
+      </div>
     </Dialog>
   }
 }
