@@ -94,6 +94,9 @@ pub fn shown_readings(tab: BrowserTab) -> List<Text> {
   )
 }
 
+// As in "Bo's letter 1, on suitcase 9: Y".
+pub fn cursor_in(tab: BrowserTab) -> Text { tab.name_of(css(".board .current")) }
+
 pub fn verdicts(tab: BrowserTab) -> List<Text> { tab.texts(css(".board .verdict")) }
 
 fn dotted(letters: [Text]) -> Text {

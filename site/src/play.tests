@@ -1,5 +1,7 @@
 import test_tabs { BrowserTab, css, open_tab, wait }
-import ./helpers { open_muted, opening_belt, shown_belt, solved_belt, type_words, verdicts }
+import ./helpers {
+  cursor_in, open_muted, opening_belt, shown_belt, solved_belt, type_words, verdicts,
+}
 import ./sound { Bells }
 
 with test_tabs
@@ -186,6 +188,24 @@ test "after a reload, the cursor is on the first traveler who doesn't read a wor
   if is_run { _ = run_through(tab) }
   tab.reload()
   expect tab.name_of(css(".board .current")).starts_with("{expected}'s letter 1,")
+}
+
+test "coming back to a flight, the cursor is on Bo, so typing doesn't spoil Ada's word" {
+  tab = open_muted("/")
+  type_words(tab, "breeze")
+  _ = run_through(tab)
+  tab.click("00:20 from Oslo")
+  tab.click("23:05 from Lisbon")
+  expect cursor_in(tab).starts_with("Bo's letter 1,")
+  type_words(tab, "yemen")
+  expect shown_belt(tab) == ".EBN.ZRMYEE.M" and verdicts(tab)[0] == "home"
+}
+
+test "so it is in a tab that catches up with another" {
+  (first, second) = (open_muted("/"), open_muted("/"))
+  type_words(second, "breeze")
+  _ = run_through(second)
+  expect verdicts(first)[0] == "home" and cursor_in(first).starts_with("Bo's letter 1,")
 }
 
 fn notes_rung_by(who: Int) -> Int { Bells.ring.calls.count(call => call.args.who == who) }
