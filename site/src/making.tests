@@ -1,7 +1,7 @@
 import test_tabs { BrowserTab, css, role, wait }
 import ./helpers {
-  add_traveler, describe_traveler, open_muted, open_with_draft, print_or_unprint, shown_belt,
-  shown_readings, type_words, verdicts,
+  add_traveler, cursor_in, describe_traveler, open_muted, open_with_draft, print_or_unprint,
+  shown_belt, shown_readings, type_words, verdicts,
 }
 import ./rules/draft { panda_draft }
 
@@ -61,6 +61,17 @@ test "tabs share the draft, and one that's behind drops its change" {
   expect shown_readings(first) == ["PENGUIN", "ASPEN", "PANDA", "SUN"] and first.is_disabled("Undo")
   first.reload()
   expect shown_readings(first) == ["PENGUIN", "ASPEN", "PANDA", "SUN"]
+}
+
+test "a tab that catches up with a draft has its cursor where a reload puts it" {
+  (suitcase, expected) = each((5, "Ivo"), (8, "Hana"), (4, "Ada"))
+  (tab, other) = (open_with_draft(panda_draft([])), open_muted("/?make"))
+  for key in ["up", "right"] { tab.press(key) }
+  other.click("Suitcase {suitcase}")
+  other.press("backspace")
+  expect cursor_in(tab).starts_with("{expected}'s letter 1,")
+  tab.reload()
+  expect cursor_in(tab).starts_with("{expected}'s letter 1,")
 }
 
 test "a draft that couldn't be saved is at the next move, unless another tab has saved one" {

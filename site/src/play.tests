@@ -2,9 +2,12 @@ import test_tabs { BrowserTab, css, open_tab, wait }
 import ./helpers {
   cursor_in, open_muted, opening_belt, shown_belt, solved_belt, type_words, verdicts,
 }
+import ./rules/charter { panda_code }
 import ./sound { Bells }
 
 with test_tabs
+
+type Arrival = reload | from_another_flight | from_a_charter | heard_from_another_tab | dropped_move
 
 type SilentBells {}
 
@@ -174,7 +177,8 @@ test "either of a flight's two solutions clears it" {
   expect tab.is_visible("Everyone has gone home.")
 }
 
-test "after a reload, the cursor is on the first traveler who doesn't read a word" {
+test "however a game arrives, the cursor is on the first traveler who doesn't read a word" {
+  set_time_limit(120s)
   (typed, is_run, expected) = each(
     ("breeze", true, "Bo"),
     ("breeze yemen", false, "Cleo"),
@@ -183,11 +187,38 @@ test "after a reload, the cursor is on the first traveler who doesn't read a wor
     ("breeze yemen helmet", false, "Ada"),
   )
 
-  tab = open_muted("/")
-  type_words(tab, typed)
-  if is_run { _ = run_through(tab) }
-  tab.reload()
-  expect tab.name_of(css(".board .current")).starts_with("{expected}'s letter 1,")
+  (tab, other) = (open_muted("/"), open_muted("/", browser: "another"))
+  type_words(other, typed)
+  if is_run { _ = run_through(other) }
+  for arrival in Arrival.all {
+    arrive(tab, arrival, other.stored(:local, "progress"))
+    expect shown_belt(tab) == shown_belt(other)
+    expect cursor_in(tab).starts_with("{expected}'s letter 1,")
+  }
+}
+
+// Brings a saved game of the first flight to a tab whose cursor is in the middle of a word.
+fn arrive(tab: BrowserTab, arrival: Arrival, save: Str?) {
+  tab.store(:local, "progress", none)
+  tab.visit(if arrival == :from_a_charter { "/?c={panda_code}" } else { "/?night=1&flight=1" })
+  if arrival == :from_another_flight { tab.click("00:20 from Oslo") }
+  for key in ["up", "right"] { tab.press(key) }
+  tab.store(:local, "progress", save, is_heard: arrival != :dropped_move)
+  match arrival {
+    :reload => tab.reload()
+    :from_another_flight => tab.click("23:05 from Lisbon")
+    :from_a_charter => tab.click("Back to the night")
+    :heard_from_another_tab => {}
+    :dropped_move => tab.press("x")
+  }
+}
+
+test "so it is on a charter that Back returns to" {
+  tab = open_muted("/?c={panda_code}")
+  type_words(tab, "penguin")
+  tab.click("Back to the night")
+  tab.back()
+  expect cursor_in(tab).starts_with("Hana's letter 1,")
 }
 
 test "coming back to a flight, the cursor is on Bo, so typing doesn't spoil Ada's word" {
@@ -201,7 +232,7 @@ test "coming back to a flight, the cursor is on Bo, so typing doesn't spoil Ada'
   expect shown_belt(tab) == ".EBN.ZRMYEE.M" and verdicts(tab)[0] == "home"
 }
 
-test "so it is in a tab that catches up with another" {
+test "a tab that catches up with another has its cursor on Bo too" {
   (first, second) = (open_muted("/"), open_muted("/"))
   type_words(second, "breeze")
   _ = run_through(second)

@@ -1,13 +1,21 @@
 // Where the next letter goes. As in a crossword, the cursor moves along one traveler's word.
 import ./belt { Belt, Letter, Place, place_count }
 import ./scene { Scene }
-import ./travelers { Traveler }
+import ./travelers { Traveler, reads_a_word }
 
 // `who` is an index into the scene's travelers, and `position` is an index into their word.
 pub data Cursor { who: Int = 0, position: Int = 0 }
 
 // The start of the first word that isn't finished, or else of the first word.
 pub fn Cursor.at_first_unsatisfied(scene: Scene) -> Cursor {
+  claim result.position == 0
+  claim every who in 0..result.who { reads_a_word(scene.travelers[who], scene.letters) }
+  claim if every traveler in scene.travelers { reads_a_word(traveler, scene.letters) } {
+    result.who == 0
+  } else {
+    not reads_a_word(scene.travelers[result.who], scene.letters)
+  }
+
   Cursor { who: in_turn(scene, 0).first_where(who => scene.mood(who) != :satisfied) else 0 }
 }
 
