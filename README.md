@@ -15,7 +15,7 @@ The page is written in Stet, whose pages are experimental. It has been tried onl
 
 - Pick a traveler or a suitcase, and type. Type the whole word, straight over the letters that are already there. You may leave out a printed letter, unless the next one that you type is the same. The arrows move about, and Enter goes to the next unfinished word. A phone gets a keypad, and at 390 by 700 it shows the belt, the announcement, Hint, Run and the current traveler without scrolling.
 - A flight or charter that's opened by a button, or played again, shows from the top of the page. A move, or catching up with another tab, doesn't jump there. Only a cleared flight that's opened by its address starts further down, at Next flight.
-- After a reload, the cursor starts on the first traveler who doesn't read a word, if there is one.
+- The cursor starts on the first traveler who doesn't read a word, or on the first of all if everyone does. It does so after a reload, when a different flight or charter opens, and when a tab catches up with another, in the draft too.
 - Yellow letters are printed, and can't be changed. **Hint** prints one more, and can't be undone. Undo and Redo pass over any step that a hint has left with nothing to change, and are off when only those remain.
 - After a click or tap on Hint, Undo, Redo or Clear, or on a word or a cross in Peek, Enter does what it does after typing. It presses a button that you've reached by Tab.
 - Each traveler shows how many words still fit. **Peek** lists them, and a click writes one.
@@ -99,6 +99,7 @@ Here the *working belt* is the one that a flight was built from. The *original w
 - A hint goes to a suitcase that's blank or differs from the working belt, and one is found whenever there is one. So it may replace a letter that's right in another solution.
 - No mistake or hint makes a game impossible to finish.
 - Typing on a suitcase that isn't printed, or typing its printed letter, puts the letter there and changes no other. The cursor then moves to the word's next letter, if there is one. Backspace erases nothing but the suitcase where the cursor ends up.
+- The cursor's starting place is the first letter of the first traveler who doesn't read a word, or of the first of all if everyone does. When it goes there is only tested.
 - In play, Undo and Redo never stop at a step that would leave the belt as it is. That they stop at the right one is only tested.
 
 **Saving**
@@ -137,7 +138,7 @@ Here the *working belt* is the one that a flight was built from. The *original w
 - A save reaches the browser's storage and comes back, and one that's already there still opens. No move erases another tab's save, even before this tab has heard of it. A tab saves again after storage was full, which is tried at random in two tabs beside a plain model.
 - Whatever JSON takes the place of any part of one flight's save, the other flights keep their games and marks. That goes for a charter's too, and a damaged draft costs no flight its game.
 - Making a flight on the page: its forms, typing, printing, Undo and Redo, the checks' wording, and that the link and the address carry the code. Find a word and the fifth check are also compared with brute force. Charters and the draft are tried in two tabs and with storage full, and a damaged link saves nothing.
-- Where the cursor starts, and what a phone of 390 by 700 shows, whichever button opens a flight. Each dialog opens there with a button in view that closes it. A flight is made there by taps, except that the test picks from the browser's own drop-down lists directly.
+- When the cursor goes to its starting place, and what a phone of 390 by 700 shows, whichever button opens a flight. Each dialog opens there with a button in view that closes it. A flight is made there by taps, except that the test picks from the browser's own drop-down lists directly.
 
 Speed was measured by hand, in Chromium on a server. On the hardest drafts that a search could find, the fifth check adds about 20 ms to the key that finishes the belt. It doesn't run until the first four hold.
 

@@ -34,7 +34,8 @@ task follow_other_tab {
 
   theirs = progress.saved_draft()
   if theirs == @draft { return }
-  show(theirs)
+  @draft = theirs
+  @spot = first_spot()
   @history.clear()
 }
 

@@ -100,7 +100,7 @@ pub fn follow_other_tab() {
 fn begin(take fresh: Game) {
   stop_run()
   @game = fresh
-  @cursor = Cursor {}
+  @cursor = Cursor.at_first_unsatisfied(@game.scene())
   @news = :nothing
   @history.clear()
 }

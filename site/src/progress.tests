@@ -71,7 +71,7 @@ test "tabs on one flight share its letters, and don't disturb a tab on another" 
   (first, second, elsewhere) = (open_muted("/"), open_muted("/"), open_muted("/?night=1&flight=2"))
   type_words(elsewhere, "poppy")
   type_words(first, "breeze")
-  type_words(second, " yemen")
+  type_words(second, "yemen")
   expect shown_readings(first) == ["BREEZE", "YEMEN", ".E.ME."] and first.is_disabled("Undo")
   expect shown_readings(elsewhere)[0] == "POPPY" and not elsewhere.is_disabled("Undo")
 
@@ -98,7 +98,7 @@ test "no move replaces a game that was saved unheard, and the tab shows that gam
   make(move, tab)
   expect stored_progress(tab).games.get(first_flight.index()) == their_game
   expect shown_belt(tab) == their_game.letters and verdicts(tab) == ["home", "stuck", "1 word fits"]
-  expect tab.is_visible("Ada is happy with BREEZE.")
+  expect tab.is_visible("Bo is stuck, since nothing on the country list fits “YEXEN”.")
   expect tab.is_disabled("Undo") and tab.is_disabled("Redo")
 }
 
