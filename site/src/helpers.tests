@@ -58,6 +58,10 @@ pub fn type_words(tab: BrowserTab, words: Str) {
   }
 }
 
+pub fn tab_to(tab: BrowserTab, target: Str) {
+  while not tab.is_focused(target) { tab.press("tab") }
+}
+
 // Fills in the form as in "a bird, every 3rd, 1, 7".
 pub fn describe_traveler(tab: BrowserTab, fields: Str) {
   for at, choice in fields.split_text(", ").list() {

@@ -1,6 +1,7 @@
-import test_tabs { css, open_tab }
+import test_tabs { css, open_tab, role, wait }
 import ./helpers {
-  open_muted, opening_belt, shown_belt, shown_readings, solved_belt, type_words, verdicts,
+  cursor_in, open_muted, opening_belt, shown_belt, shown_readings, solved_belt, tab_to, type_words,
+  verdicts,
 }
 
 with test_tabs
@@ -81,4 +82,41 @@ test "no key but Enter takes the focus from Next flight" {
   tab.click("Skip ahead")
   tab.press(each(game_keys.filter(key => key != "enter")))
   expect tab.is_focused("Next flight")
+}
+
+test "Enter after a click on the keypad goes on, but types a key that Tab has reached" {
+  set_time_limit(120s)
+  tab = open_muted("/")
+  tab.resize(900, 700)
+  tab.click(css(".board .who-1 .about"))
+  for key in ["Y", "E", "M"] { tab.click(role(:button, key)) }
+  tab.press("enter")
+  expect shown_belt(tab) == "..B...RMYEE.M" and cursor_in(tab).starts_with("Cleo's letter 1,")
+  tab_to(tab, role(:button, "Q"))
+  tab.press("enter")
+  expect shown_belt(tab) == "..B...RMYEEQM"
+}
+
+test "Enter after a click on Run, Peek, Sound or Next night doesn't press it again" {
+  set_time_limit(120s)
+  tab = open_tab("/")
+  tab.set_frame_rate(10)
+  type_words(tab, "breeze")
+  tab.click("Run the belt")
+  wait(8s)
+  expect cursor_in(tab).starts_with("Bo's")
+  tab.press("enter")
+  expect tab.is_visible("Run the belt") and cursor_in(tab).starts_with("Cleo's")
+  tab.click(css("summary"))
+  tab.press("enter")
+  expect tab.is_visible(css(".groups")) and cursor_in(tab).starts_with("Bo's")
+  tab.click("Sound is on")
+  tab.press("enter")
+  expect tab.is_visible("Sound is off") and cursor_in(tab).starts_with("Cleo's")
+  tab.click("Next night")
+  tab.press("enter")
+  expect tab.address() == "/?night=2&flight=1"
+  tab_to(tab, "Run the belt")
+  tab.press("enter")
+  expect tab.is_visible("Skip ahead")
 }

@@ -1,6 +1,6 @@
 import random
 import test_tabs { BrowserTab, css, open_tab, role, wait }
-import ../helpers { open_muted, opening_belt, shown_belt, shown_readings, solved_belt, type_words }
+import ../helpers { open_muted, opening_belt, shown_belt, shown_readings, solved_belt, tab_to, type_words }
 
 with test_tabs
 
@@ -202,8 +202,4 @@ fn open_with_every_tool_on(browser: Str = "tab") -> BrowserTab {
 fn type_in(tab: BrowserTab, suitcase: Int, key: Str) {
   tab.click("Suitcase {suitcase}")
   tab.press(key)
-}
-
-fn tab_to(tab: BrowserTab, target: Str) {
-  while not tab.is_focused(target) { tab.press("tab") }
 }
