@@ -1,6 +1,8 @@
 import random
 import test_tabs { BrowserTab, css, open_tab, role, wait }
-import ../helpers { open_muted, opening_belt, shown_belt, shown_readings, solved_belt, tab_to, type_words }
+import ../helpers {
+  open_muted, opening_belt, shown_belt, shown_readings, solved_belt, tab_to, type_words,
+}
 
 with test_tabs
 
