@@ -42,7 +42,14 @@ claim never uses progress.save except [play.advance, play.start_over]
 with sound.Bells = sound.BrowserBells {}
 
 view Page() {
-  <div id="terminal" class="dark" tabindex="-1" on.keydown={keys.press(event)}>
+  <div
+    id="terminal"
+    class="dark"
+    tabindex="-1"
+    on.keydown={keys.press(event)}
+    on.mouseup={keys.release_pointer(event)}
+    on.contextmenu={if event.button == 2 { keys.release_pointer(event) }}
+  >
     <Header/>
     match address.screen {
       :night | :charter => <Playing/>

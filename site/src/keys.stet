@@ -1,4 +1,5 @@
 // What the keys of a real keyboard do.
+import browser
 import widgets/shortcuts { Command }
 import ./address
 import ./hall
@@ -42,10 +43,29 @@ pub fn press(event: KeyEvent) {
   focus_the_game()
 }
 
-// This stops Enter from pressing whichever button was last clicked. On a cleared flight, the focus
-// belongs to "Next flight".
+// This takes Enter back from a control. On a cleared flight, the focus belongs to "Next flight".
 pub fn focus_the_game() {
   if not hall.is_won { Window.focus("terminal") }
+}
+
+// Outside a dialog, the mouse or a finger never leaves the focus on a control for Enter to press.
+// Tab still goes on from there. This can't wait for the click, since the page drops one that lands
+// on a control that has just moved under the pointer.
+pub fn release_pointer(event: PointerEvent) {
+  if around_target(event, "dialog") is not none { return }
+  match document.query_selector(".farewell .primary") {
+    some(way_on) => way_on.focus(prevent_scroll: true)
+    none => if document.active_element is some(focused) { focused.blur() }
+  }
+}
+
+// A button that opens a dialog calls this, so that the focus comes back to it afterward.
+pub fn keep_focus(event: PointerEvent) {
+  if around_target(event, "button") is some(button) { button.focus(prevent_scroll: true) }
+}
+
+fn around_target(event: PointerEvent, selector: Str) -> Element? {
+  event_of(event.handle)?.target?.as<Element>()?.closest(selector)
 }
 
 // Enter belongs to any control that Tab can reach, for as long as that has the focus.

@@ -1,6 +1,5 @@
 import icons { Icon }
 import ../hall
-import ../keys
 import ../play
 import ../sound
 
@@ -17,10 +16,7 @@ pub view Controls() {
     <button
       data-tip="Print one right letter"
       disabled={not play.can_edit or play.game.is_ready()}
-      on.click={
-        if is_first_click(event) { play.hint() }
-        give_enter_back(event)
-      }
+      on.click={if is_first_click(event) { play.hint() }}
     >
       <Icon name={icons.lightbulb}/>"Hint"
     </button>
@@ -44,10 +40,7 @@ pub view Tool(label: Str, icon: icons.Drawing, is_useful: Bool, on.use) {
     aria-label={label}
     data-tip={label}
     disabled={not (hall.can_edit and is_useful)}
-    on.click={
-      on.use()
-      give_enter_back(event)
-    }
+    on.click={on.use()}
   >
     <Icon name={icon}/>
   </button>
@@ -56,11 +49,6 @@ pub view Tool(label: Str, icon: icons.Drawing, is_useful: Bool, on.use) {
 // The second half of a double click mustn't take a second hint, or reverse the first half's run or
 // skip.
 pub fn is_first_click(event: PointerEvent) -> Bool { event.click_count <= 1 }
-
-// A button that a key pressed, which counts as no clicks, keeps the focus to be pressed again.
-pub fn give_enter_back(event: PointerEvent) {
-  if event.click_count > 0 { keys.focus_the_game() }
-}
 
 fn run_or_skip() {
   if play.is_running { play.skip_run() } else { play.run_belt() }

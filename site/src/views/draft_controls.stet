@@ -1,9 +1,10 @@
 // The buttons for making a flight.
 import icons { Icon }
+import ../keys
 import ../making
 import ../rules/draft { Draft }
 import ../rules/travelers { Traveler }
-import ./controls { Tool, give_enter_back, is_first_click }
+import ./controls { Tool, is_first_click }
 import ./traveler_form { TravelerForm }
 import ./word_finder { WordFinder }
 import ./wording
@@ -16,10 +17,23 @@ pub view DraftControls() {
     <Tool label="Undo" icon={icons.undo_2} is_useful={making.can_undo} on.use={making.take_back()}/>
     <Tool label="Redo" icon={icons.redo_2} is_useful={making.can_redo} on.use={making.put_back()}/>
     <PrintButton/>
-    <button class="grow" disabled={making.draft.is_full()} on.click={@is_adding = true}>
+    <button
+      class="grow"
+      disabled={making.draft.is_full()}
+      on.click={
+        keys.keep_focus(event)
+        @is_adding = true
+      }
+    >
       <Icon name={icons.user_plus}/>"Add a traveler"
     </button>
-    <button class="grow" on.click={@is_finding = true}>
+    <button
+      class="grow"
+      on.click={
+        keys.keep_focus(event)
+        @is_finding = true
+      }
+    >
       <Icon name={icons.search}/>"Find a word"
     </button>
   </div>
@@ -41,10 +55,7 @@ view PrintButton() {
     class="print"
     data-tip="The player starts with the letters that you print"
     disabled={not @is_lettered}
-    on.click={
-      making.toggle_printed()
-      give_enter_back(event)
-    }
+    on.click={making.toggle_printed()}
   >
     <Icon name={icons.tag}/>{@label}
   </button>
@@ -56,27 +67,20 @@ pub view TravelerControls() {
   <div class="row lesser">
     if making.cursor is some(cursor) {
       name = wording.name(cursor.who)
-      <button class="small" on.click={@changing = (name, cursor.traveler(making.scene))}>
-        <Icon name={icons.pencil}/>"Change {name}"
-      </button>
       <button
         class="small"
         on.click={
-          if is_first_click(event) { making.remove(cursor.who) }
-          give_enter_back(event)
+          keys.keep_focus(event)
+          @changing = (name, cursor.traveler(making.scene))
         }
       >
+        <Icon name={icons.pencil}/>"Change {name}"
+      </button>
+      <button class="small" on.click={if is_first_click(event) { making.remove(cursor.who) }}>
         <Icon name={icons.user_minus}/>"Remove {name}"
       </button>
     }
-    <button
-      class="small end"
-      disabled={making.draft == Draft()}
-      on.click={
-        making.start_afresh()
-        give_enter_back(event)
-      }
-    >
+    <button class="small end" disabled={making.draft == Draft()} on.click={making.start_afresh()}>
       <Icon name={icons.eraser}/>"Start afresh"
     </button>
   </div>

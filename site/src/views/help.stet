@@ -6,7 +6,13 @@ import ../keys
 pub view HelpButton() {
   var is_open = false
 
-  <button class="ghost small" on.click={@is_open = true}>
+  <button
+    class="ghost small"
+    on.click={
+      keys.keep_focus(event)
+      @is_open = true
+    }
+  >
     <Icon name={icons.circle_question_mark}/>"How to play"
   </button>
   if @is_open {

@@ -2,7 +2,6 @@
 import icons { Icon }
 import ../hall
 import ../play
-import ./controls { give_enter_back }
 import ./wording
 
 const cross_buttons: Str = ".word-list .cross"
@@ -67,19 +66,8 @@ view CrossedOff(words: [Text]) {
   </div>
 }
 
-// The mouse never gives this the focus. The second half of a double click is dropped if it lands on
-// a word that has just moved there, and would otherwise leave Enter with that word.
 view ListButton(kind: Literal, children: view(), on.use, ...button) {
-  <button
-    class="{kind} small"
-    disabled={not hall.can_edit}
-    on.mousedown={event.prevent_default()}
-    on.click={
-      on.use()
-      give_enter_back(event)
-    }
-    ...
-  >
+  <button class="{kind} small" disabled={not hall.can_edit} on.click={on.use()} ...>
     children()
   </button>
 }
