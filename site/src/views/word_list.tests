@@ -1,5 +1,5 @@
-import test_tabs { css, open_tab }
-import ../helpers { shown_readings, type_words }
+import test_tabs { BoundingBox, BrowserTab, css, open_tab }
+import ../helpers { is_inside, shown_readings, tab_to, type_words }
 
 with test_tabs
 
@@ -33,4 +33,32 @@ test "each group has its own words, and the list follows the selected traveler" 
   expect tab.texts(css(".fitting .word")) == ["CAB", "CAR"]
   expect tab.texts(css(".clashing .word")) == ["VAN"]
   expect tab.texts(css(".ruled-out")) == ["ARK BUS JET TUG"]
+}
+
+test "the focus is in view after ZEBU is crossed off and brought back, and all the way back by Shift+Tab" {
+  set_time_limit(180s)
+  (width, height) = each((900, 700), (390, 700))
+  tab = open_tab("/?night=1&flight=6")
+  tab.resize(width, height)
+  tab.click(css(".board .who-6 .about"))
+  tab.click(css("summary"))
+  tab_to(tab, "Cross off ZEBU")
+  for key in ["enter", "tab", "enter"] { tab.press(key) }
+  expect tab.is_focused("Cross off BASS")
+  expect_focus_in_view(tab, height)
+  for (key, end) in [("tab", "Cross off ZEBU"), ("shift+tab", "BASS")] {
+    while not tab.is_focused(end) {
+      tab.press(key)
+      expect_focus_in_view(tab, height)
+    }
+  }
+}
+
+// The focused button and its ring are inside the list and the window, and clear of the keypad.
+fn expect_focus_in_view(tab: BrowserTab, height: Int) {
+  button = tab.bounding_box(css(".groups :focus"))
+  ring = BoundingBox { ..button, y: button.y - 3.0, height: button.height + 6.0 }
+  expect is_inside(ring, tab.bounding_box(css(".groups")))
+  expect ring.y >= 0.0 and ring.y + ring.height <= F64(height)
+  if tab.is_visible(css(".keypad")) { expect not ring.overlaps(tab.bounding_box(css(".keypad"))) }
 }
