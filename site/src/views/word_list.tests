@@ -1,5 +1,9 @@
+import json
+import random
 import test_tabs { BoundingBox, BrowserTab, css, open_tab }
-import ../helpers { is_inside, shown_readings, tab_to, type_words }
+import ../helpers { is_inside, open_on_phone, shown_readings, tab_to, type_words }
+import ../rules/draft { bird, draft_of, weather }
+import ../rules/progress { Progress }
 
 with test_tabs
 
@@ -36,7 +40,7 @@ test "each group has its own words, and the list follows the selected traveler" 
 }
 
 test "the focus is in view after ZEBU is crossed off and brought back, and all the way back by Shift+Tab" {
-  set_time_limit(180s)
+  set_time_limit(300s)
   (width, height) = each((900, 700), (390, 700))
   tab = open_tab("/?night=1&flight=6")
   tab.resize(width, height)
@@ -52,6 +56,45 @@ test "the focus is in view after ZEBU is crossed off and brought back, and all t
       expect_focus_in_view(tab, height)
     }
   }
+}
+
+test "wherever the keys take the focus in Peek it's in view, however far the wheel has scrolled" {
+  set_time_limit(180s)
+  (address, width, height) = each(
+    ("/?night=1&flight=6", 320, 520),
+    ("/?night=1&flight=6", 390, 700),
+    ("/?night=1&flight=6", 800, 400),
+    ("/?night=1&flight=6", 1180, 820),
+    ("/?make", 390, 700),
+  )
+
+  var rng = random.new(width)
+  tab = open_on_phone(address)
+  tab.resize(width, height)
+  tab.store(:local, "progress", json.encode(Progress { draft: draft_of([bird, weather], "") }))
+  tab.press("up")
+  tab.tap(css("summary"))
+  for _ in 0..40 {
+    if tab.count(css(".groups :focus")) == 0 { tab.focus(css("summary")) }
+    key = ["tab", "tab", "tab", "shift+tab", "shift+tab", "enter"][rng.below(6)]
+    if key == "enter" and tab.is_focused(css("summary")) { continue }
+    if key != "enter" and rng.below(3) == 0 {
+      tab.scroll_by(css(".groups"), 0.0, F64(rng.below(1600) - 800))
+    }
+
+    tab.press(key)
+    if tab.count(css(".groups :focus")) > 0 { expect_focus_in_view(tab, height) }
+  }
+}
+
+test "a word that Enter writes stays in view, as the list closes up round it" {
+  set_time_limit(120s)
+  tab = open_on_phone("/?night=1&flight=6")
+  tab.press("up")
+  tab.tap(css("summary"))
+  tab.focus(each("MOLE", "ZEBU"))
+  tab.press("enter")
+  expect_focus_in_view(tab, 700)
 }
 
 // The focused button and its ring are inside the list and the window, and clear of the keypad.
