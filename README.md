@@ -19,7 +19,7 @@ The page is written in Stet, whose pages are experimental. It has been tried onl
 - Yellow letters are printed, and can't be changed. **Hint** prints one more, and can't be undone. Undo and Redo pass over any step that a hint has left with nothing to change, and are off when only those remain.
 - After a click or tap on any control, in play or in the draft, Enter does what it does after typing. On a cleared flight, that's to press Next flight or its like. Enter also presses a control that you've reached by Tab, or that has the focus in a dialog or gets it back from one.
 - Each traveler shows how many words still fit. **Peek** lists them, and a click writes one.
-- The cross beside a word in Peek **crosses it off** for that traveler. Their count leaves it out, and it stays under "Crossed off", whatever letters or hints follow, until a click there brings it back. Neither is a step for Undo, and neither can be done while the belt runs. By keyboard, the focus stays in the list.
+- The cross beside a word in Peek **crosses it off** for that traveler. Their count leaves it out, and it stays under "Crossed off", whatever letters or hints follow, until a click there brings it back. Neither is a step for Undo, and neither can be done while the belt runs. By keyboard, the focus stays in the list, and whatever gets it there comes into view.
 - Crosses are scratch work, and aren't saved. They go on a reload, on leaving the flight, even for the draft, and on Play it again. Undo, Redo, Clear and catching up with another tab leave them alone.
 - **A cross never makes anyone stuck.** Someone whose fitting words are all crossed off shows "0 words fit" and goes on waiting. If you type a crossed-off word, they still read it and can go home.
 - You can **run the belt** at any time. Whoever reads a word goes home, but comes back if you spoil it. Those at home sit a run out: they light nothing, ring no note and aren't named. A flight is cleared once everyone is home.
@@ -134,7 +134,7 @@ Here the *working belt* is the one that a flight was built from. The *original w
 - The page shows what the rules say: the letters, the routes, the counts, Peek's groups, who's stuck, and who lights up, leaves and is named in a run. Each control makes the right move, and whole flights are played at random in two tabs beside a plain model.
 - Leaving out printed letters, which letter Backspace picks, the cursor's other moves, Undo and Redo, that a hint prefers the suitcase at the cursor, addresses and a phone's width.
 - Crossing off on the page: the alphabetical order, when crosses go and when they stay, that they leave Undo and the stored text alone and make nobody stuck, and that a run or a draft allows none. It's tried at random beside a plain model, while two tabs change the belt.
-- What Enter does after a click on each control that Tab can find, and after a tap, Tab or a dialog, and where the focus goes in Peek. The keypad hides nothing that Tab reaches, and a cleared flight keeps the focus on Next flight.
+- What Enter does after a click on each control that Tab can find, and after a tap, Tab or a dialog, and where the focus goes in Peek, and that it's in view there. The keypad hides nothing that Tab reaches, and a cleared flight keeps the focus on Next flight.
 - A save reaches the browser's storage and comes back, and one that's already there still opens. No move erases another tab's save, even before this tab has heard of it. A tab saves again after storage was full, which is tried at random in two tabs beside a plain model.
 - Whatever JSON takes the place of any part of one flight's save, the other flights keep their games and marks. That goes for a charter's too, and a damaged draft costs no flight its game.
 - Making a flight on the page: its forms, typing, printing, Undo and Redo, the checks' wording, and that the link and the address carry the code. Find a word and the fifth check are also compared with brute force. Charters and the draft are tried in two tabs and with storage full, and a damaged link saves nothing.

@@ -25,18 +25,19 @@
 @media (width < 60rem), (pointer: coarse) {
   .keypad { display: grid }
 
-  /* The browser then scrolls whatever gets the focus to above the keypad, and not behind it. */
-  :global(.desk *) { scroll-margin-bottom: 17rem }
+  /* The browser then scrolls whatever gets the focus to above the keypad, and not behind it. It's
+     the page's padding, since a margin on each control would count inside Peek's list too. */
+  :global(:root:has(.desk :focus)) { scroll-padding-bottom: 17rem }
 }
 
 /* A subject that takes two lines then makes the keypad no taller, so it can't reach the controls. */
 @media (24rem <= width < 32rem) {
   .keypad :global(.about) { align-content: center; min-height: 3.1rem; padding-block: 0 }
-  :global(.desk .controls *) { scroll-margin-bottom: 13.5rem }
+  :global(:root:has(.desk .controls :focus)) { scroll-padding-bottom: 13.5rem }
 }
 
 /* On a phone that's held sideways, it would cover most of the page. */
 @media (height < 32rem) {
   .keypad { position: static }
-  :global(.desk *) { scroll-margin-bottom: 0 }
+  :global(:root:has(.desk :focus)) { scroll-padding-bottom: 0 }
 }

@@ -2,6 +2,7 @@
 summary { margin: 0; padding: 0.6rem 0.85rem; color: var(--dim); font-size: 0.9rem }
 
 .groups { display: grid; gap: 0.4rem; max-height: 15rem; padding: 0 0.85rem 0.85rem; overflow-y: auto }
+.groups button { scroll-margin-block: 0.5rem }
 h2 { margin: 0.3rem 0 0; color: var(--dim); font-size: 0.7rem; letter-spacing: 0.06em; text-transform: uppercase }
 p { margin: 0; font-size: 0.9rem }
 
