@@ -314,6 +314,43 @@ test "a flight that was cleared while storage was full is saved by a move on the
   expect verdicts(tab) == ["home", "home", "home"]
 }
 
+test "Backspace, a printed letter and an empty run in one tab don't erase another's unsaved game" {
+  (first, second) = open_with_unsaved_spine()
+  second.press("backspace")
+  second.click(css(".board .who-1 .about"))
+  second.press("s")
+  second.click("Run the belt")
+  second.click("Skip ahead")
+  expect shown_belt(first) == "CES..PLRI..N."
+  first.click(css(".board .who-2 .about"))
+  type_words(first, "apron")
+  first.reload()
+  for tab in [first, second] {
+    expect shown_belt(tab) == "CESA.PLRIO.N."
+    expect tab.texts(css(".printed[aria-label='Suitcase 1']")) == ["C"]
+  }
+}
+
+test "a real move in that tab still wins" {
+  (first, second) = open_with_unsaved_spine()
+  second.click(css(".board .who-2 .about"))
+  type_words(second, "apron")
+  for tab in [first, second] { expect shown_belt(tab) == "..SA.PLR.O.N." }
+}
+
+// Two tabs on one flight. The first has a word and a hint that it couldn't save, and there's room
+// now.
+fn open_with_unsaved_spine() -> (BrowserTab, BrowserTab) {
+  (first, second) = (open_muted("/?night=2&flight=3"), open_muted("/?night=2&flight=3"))
+  first.set_storage_full(true)
+  first.click(css(".board .who-1 .about"))
+  type_words(first, "spine")
+  first.click("Hint")
+  expect shown_belt(first) == "CES..PLRI..N."
+  first.set_storage_full(false)
+  (first, second)
+}
+
 test "two tabs on three flights agree with a plain model, whenever storage is full" {
   set_time_limit(120s)
   var rng = random.new(each(1..=4))
