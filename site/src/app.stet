@@ -39,6 +39,9 @@ claim never uses play.start_over except [Farewell]
 claim never uses progress.save_draft except [making.advance]
 claim never uses progress.save except [play.advance, play.start_over]
 
+// Both of those need a change to save, and nothing else is stored but the sound's setting.
+claim never uses Storage.set except [progress.save, progress.save_draft, sound.toggle]
+
 with sound.Bells = sound.BrowserBells {}
 
 view Page() {

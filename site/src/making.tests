@@ -88,6 +88,34 @@ test "a draft that couldn't be saved is at the next move, unless another tab has
   expect shown_readings(tab)[0] == if is_overtaken { "ZENGUIN" } else { "XXNGUIN" }
 }
 
+test "what leaves a draft as it was saves nothing, so it costs another tab no letter" {
+  (first, second) = (open_with_draft(panda_draft([])), open_muted("/?make"))
+  for (tab, key) in [(first, "x"), (second, "backspace")] {
+    tab.set_storage_full(true)
+    tab.press(key)
+  }
+
+  for tab in [first, second] { tab.set_storage_full(false) }
+  before = (first.stored(:local, "progress"), first.screen())
+  for step in 0..3 {
+    match step {
+      0 => second.press("backspace")
+      1 => {
+        second.click("Suitcase 4")
+        second.press("e")
+      }
+      else => {
+        second.click("Change Ada")
+        second.click("Change")
+      }
+    }
+
+    expect (first.stored(:local, "progress"), first.screen()) == before
+  }
+
+  expect shown_readings(first)[0] == "XENGUIN" and shown_readings(second)[0] == ".ENGUIN"
+}
+
 test "a traveler can keep their mark or move to a free one, and the letters stay" {
   tab = open_with_draft(panda_draft([]))
   tab.click("Change Ada")

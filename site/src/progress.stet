@@ -34,7 +34,10 @@ pub fn is_cleared(flight: Flight) -> Bool { @known.cleared.has(flight.index()) }
 
 // Returns false, and drops `game`, if another tab has saved this flight since this one last heard.
 // Whatever it hadn't heard of reaches `play.follow_other_tab` during the call.
-pub fn save(trip: Trip, game: Game) -> Bool {
+pub fn save(trip: Trip, before: Game, game: Game) -> Bool {
+  // Any save can cost another tab the work that it couldn't save, so only a change may make one.
+  proved require game != before
+
   last_heard = @known.game_of(trip)
   retry_unsaved()
   was_up_to_date = @stored.change(it => {
@@ -49,6 +52,8 @@ pub fn save(trip: Trip, game: Game) -> Bool {
 
 // Returns false, and drops `edited`, if another tab has saved a draft in place of `last_heard`.
 pub fn save_draft(last_heard: Draft, edited: Draft) -> Bool {
+  proved require edited != last_heard
+
   retry_unsaved()
   was_up_to_date = @stored.change(it => {
     if (it.draft else Draft()) != last_heard { return false }

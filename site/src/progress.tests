@@ -1,7 +1,9 @@
 import json
 import random
 import test_tabs { BrowserTab, css, role, wait }
-import ./helpers { open_muted, opening_belt, shown_belt, shown_readings, type_words, verdicts }
+import ./helpers {
+  cursor_in, open_muted, opening_belt, shown_belt, shown_readings, type_words, verdicts,
+}
 import ./rules/charter { code_of, panda_code }
 import ./rules/draft { panda_draft }
 import ./rules/flights { first_flight }
@@ -10,6 +12,9 @@ with test_tabs
 
 // Everything that a player can do that's saved.
 type Move = letter | erase | peeked_word | clear | undo | redo | hint | end_run | play_again
+
+// Things that a player can do that change no letter or hint, and send nobody home.
+type Idle = erase_nothing | printed_letter | same_letter | same_word | run_for_nobody
 
 const their_game = SavedGame { letters: ".EBN.ZRMYEE.X", hints: [3], gone_home: [0] }
 
@@ -336,6 +341,63 @@ test "a real move in that tab still wins" {
   second.click(css(".board .who-2 .about"))
   type_words(second, "apron")
   for tab in [first, second] { expect shown_belt(tab) == "..SA.PLR.O.N." }
+}
+
+test "whatever changes nothing stores nothing, not even what this tab couldn't save before" {
+  set_time_limit(120s)
+  (idle, was_full) = (each(Idle.all), each(false, true))
+  (tab, other) = (open_muted("/"), open_muted("/"))
+  tab.set_storage_full(was_full)
+  prepare_to_idle(idle, tab)
+
+  // This also makes the other flight the latest, if it can be saved.
+  other.click("00:20 from Oslo")
+  other.set_storage_full(was_full)
+  type_words(other, "poppy")
+  other.click("23:05 from Lisbon")
+  if was_full { type_words(other, " yemen") }
+  for either in [tab, other] { either.set_storage_full(false) }
+
+  before = (tab.stored(:local, "progress"), shown_belt(tab), other.screen())
+  stay_idle(idle, tab)
+  expect (tab.stored(:local, "progress"), shown_belt(tab), other.screen()) == before
+}
+
+test "but a tab that's behind catches up at it" {
+  set_time_limit(120s)
+  (idle, was_full) = (each(Idle.all), each(false, true))
+  tab = open_muted("/")
+  tab.set_storage_full(was_full)
+  prepare_to_idle(idle, tab)
+  tab.set_storage_full(false)
+  tab.store(:local, "progress", three_saves, is_heard: false)
+  stay_idle(idle, tab)
+  expect shown_belt(tab) == their_game.letters and stored_text(tab) == three_saves
+  expect cursor_in(tab).starts_with("Bo's letter 1,")
+}
+
+fn prepare_to_idle(idle: Idle, tab: BrowserTab) {
+  type_words(tab, "breeze")
+  tab.click("Run the belt")
+  tab.click("Skip ahead")
+  if idle == :same_word { tab.click(css("summary")) }
+}
+
+fn stay_idle(idle: Idle, tab: BrowserTab) {
+  tab.click(css(".board .who-0 .about"))
+  match idle {
+    :erase_nothing => tab.press("backspace")
+    :printed_letter => tab.press("b")
+    :same_letter => {
+      tab.click("Suitcase 6")
+      tab.press("z")
+    }
+    :same_word => tab.click("BREEZE")
+    :run_for_nobody => {
+      tab.click("Run the belt")
+      tab.click("Skip ahead")
+    }
+  }
 }
 
 // Two tabs on one flight. The first has a word and a hint that it couldn't save, and there's room
