@@ -25,6 +25,7 @@ The page is written in Stet, whose pages are experimental. It has been tried onl
 - You can **run the belt** at any time. Whoever reads a word goes home, but comes back if you spoil it. Those at home sit a run out: they light nothing, ring no note and aren't named. A flight is cleared once everyone is home.
 - Tabs on the same flight share one game. If a tab is behind when you make a move, it drops that move and catches up.
 - If storage is full, the page says so and you can play on. Once there's room, your next move saves every game that the tab couldn't, and keeps what other tabs have saved. If one of them has saved the same flight meanwhile, its game wins and this tab catches up.
+- Something that changes no letter or hint, and sends nobody home, isn't a move. It saves nothing, not even what the tab couldn't save before, so it costs another tab nothing and doesn't make its flight the latest. The same goes for whatever leaves the draft as it was. A tab that's behind still catches up at it.
 - If one flight's saved game is damaged, only that flight starts afresh. The other games stay, and so do the marks for cleared flights. The next move keeps the old text as `progress.replaced`. If nothing in the save can be read, as when it isn't JSON, every flight starts afresh, and the old text is kept as `progress.unread`.
 
 A word counts if it's on its subject's built-in list. The lists were written by hand, so some real words are missing from them. Words can be added, but the puzzles are frozen to the original lists. So a few flights have a second solution, and any solution clears a flight. Hints always come from the belt that the flight was built from, and Hint is off while every reading works.
@@ -105,6 +106,7 @@ Here the *working belt* is the one that a flight was built from. The *original w
 **Saving**
 
 - A game resumes from its save with the same letters, hints and people at home, as long as its puzzle is the same. No two nightly flights share a place in the save.
+- A game or the draft is only ever saved in place of a different one. That this is the one on the screen, and that every real change is saved, are only tested.
 - Saving a game changes no other game, and not the draft. Saving a charter's game also leaves alone which nightly flights are cleared, and which is the latest. That saving a nightly game keeps the other flights marked as cleared is only tested.
 - A tab that couldn't save takes any game or draft that another tab has saved since, in place of its own, so it can lose letters and hints there. It keeps the rest of its work, and every cleared flight stays marked. Noticing the failure and saving again are only tested.
 
@@ -120,7 +122,7 @@ Here the *working belt* is the one that a flight was built from. The *original w
 
 - Building a nightly flight never asks for the list that has the added words.
 - Apart from resuming a save, only a run sends people home, only the row of controls with Hint prints a letter in play, and only the panel with Play it again starts a game afresh.
-- Only a move in play or Play it again asks to save a game, and only a change to the draft asks to save that. After storage has been full, any of them also saves whatever else the tab couldn't.
+- Only a move in play or Play it again asks to save a game, and only a change to the draft asks to save that. Nothing else is stored but the sound's setting. After storage has been full, any of them also saves whatever else the tab couldn't.
 
 ### Checked each time that a puzzle is built
 
@@ -135,7 +137,7 @@ Here the *working belt* is the one that a flight was built from. The *original w
 - Leaving out printed letters, which letter Backspace picks, the cursor's other moves, Undo and Redo, that a hint prefers the suitcase at the cursor, addresses and a phone's width.
 - Crossing off on the page: the alphabetical order, when crosses go and when they stay, that they leave Undo and the stored text alone and make nobody stuck, and that a run or a draft allows none. It's tried at random beside a plain model, while two tabs change the belt.
 - What Enter does after a click on each control that Tab can find, and after a tap, Tab or a dialog, and where the focus goes in Peek, and that it's in view there. The keypad hides nothing that Tab reaches, and a cleared flight keeps the focus on Next flight.
-- A save reaches the browser's storage and comes back, and one that's already there still opens. No move erases another tab's save, even before this tab has heard of it. A tab saves again after storage was full, which is tried at random in two tabs beside a plain model.
+- A save reaches the browser's storage and comes back, and one that's already there still opens. No move erases another tab's save, even before this tab has heard of it, and what changes nothing leaves the stored text and other tabs alone. A tab saves again after storage was full, which is tried at random in two tabs beside a plain model.
 - Whatever JSON takes the place of any part of one flight's save, the other flights keep their games and marks. That goes for a charter's too, and a damaged draft costs no flight its game.
 - Making a flight on the page: its forms, typing, printing, Undo and Redo, the checks' wording, and that the link and the address carry the code. Find a word and the fifth check are also compared with brute force. Charters and the draft are tried in two tabs and with storage full, and a damaged link saves nothing.
 - When the cursor goes to its starting place, and what a phone of 390 by 700 shows, whichever button opens a flight. Each dialog opens there with a button in view that closes it. A flight is made there by taps, except that the test picks from the browser's own drop-down lists directly.

@@ -143,6 +143,7 @@ fn take_step(take next: Draft) -> ignorable Bool {
 
 // Saves a change, and then shows it. Returns false if another tab got there first, as in play.
 fn advance(take next: Draft) -> Bool {
+  if next == @draft { return progress.is_latest_draft(next) }
   if not progress.save_draft(@draft, next) { return false }
   show(next)
   true

@@ -84,7 +84,7 @@ fn saved_game() -> Game {
 
 pub fn start_over() {
   fresh = Game(@game.puzzle)
-  if not progress.save(@trip, @game, fresh) { return }
+  if not save(fresh) { return }
   @crosses = Crosses()
   begin(fresh)
   show_from_top()
@@ -179,11 +179,16 @@ fn set_letters(letters: Belt) -> ignorable Bool {
 // Saves a move, and then shows it. If another tab got there first, the move was made on a game that
 // has gone, so this shows that tab's game instead, and returns false.
 fn advance(take next: Game, other_news: News) -> ignorable Bool {
-  if not progress.save(@trip, @game, next) { return false }
+  if not save(next) { return false }
   returned = @game.gone_home().filter(who => not next.is_home[who])
   @news = if returned.is_empty() { other_news } else { :came_back(returned) }
   @game = next
   true
+}
+
+// What changes nothing isn't saved, but a tab that's behind still catches up at it.
+fn save(next: Game) -> Bool {
+  if next == @game { progress.is_up_to_date(@trip) } else { progress.save(@trip, @game, next) }
 }
 
 pub action run_belt() {

@@ -65,6 +65,23 @@ pub fn save_draft(last_heard: Draft, edited: Draft) -> Bool {
   was_up_to_date
 }
 
+// These two save nothing. They return false if another tab has saved since this one last heard, and
+// this tab then catches up.
+pub fn is_up_to_date(trip: Trip) -> Bool {
+  last_heard = @known.game_of(trip)
+  read_again()
+  @known.game_of(trip) == last_heard
+}
+
+pub fn is_latest_draft(last_heard: Draft) -> Bool {
+  read_again()
+  saved_draft() == last_heard
+}
+
+fn read_again() {
+  if @unsaved is none { @stored.read_again() } else { catch_up() }
+}
+
 fn retry_unsaved() {
   catch_up()
   if @unsaved is some(unsaved) { @stored.set(unsaved.progress) }

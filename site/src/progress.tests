@@ -280,7 +280,8 @@ test "once there's room, any move saves just what it would have if storage had n
   move = each(Move.all)
   (tab, roomy) = (open_muted("/"), open_muted("/", browser: "another"))
   for either in [tab, roomy] {
-    either.press("backspace")
+    for key in ["x", "backspace"] { either.press(key) }
+    either.reload()
     either.set_storage_full(either == tab)
     prepare_for(move, either)
     either.set_storage_full(false)
