@@ -106,6 +106,16 @@ test "a tap on a cleared flight gives Enter to Next flight, and doesn't scroll t
   expect phone.is_focused("Next flight") and phone.bounding_box(css("header")).y == 0.0
 }
 
+test "so does a click on a button that's off" {
+  set_time_limit(120s)
+  tab = open_muted("/")
+  set_up(tab, :cleared_flight)
+  tab.point_at(css(".nights"), 10.0, 10.0)
+  tab.pointer_down()
+  tab.pointer_up()
+  expect tab.is_disabled("Previous night") and tab.is_focused("Next flight")
+}
+
 test "a dialog that's closed gives the focus back to the button that was clicked, for Enter" {
   set_time_limit(120s)
   tab = open_with_draft(panda_draft([]))

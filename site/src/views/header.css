@@ -37,6 +37,9 @@ h1 :global(svg) { width: 1.2em; height: 1.2em }
   white-space: nowrap;
 }
 
+/* Otherwise the page wouldn't hear this click, and a cleared flight's Enter would be lost. */
+.nights button:disabled { pointer-events: none }
+
 h2.nights { margin: 0; padding: 0.45rem 0.9rem }
 
 nav { display: flex; gap: 0.25rem }
