@@ -13,7 +13,7 @@ The page is written in Stet, whose pages are experimental. It has been tried onl
 
 ## How to play
 
-- Pick a traveler or a suitcase, and type. Type the whole word, straight over the letters that are already there. You may leave out a printed letter, unless the next one that you type is the same. The arrows move about, and Enter goes to the next unfinished word. A phone gets a keypad, and at 390 by 700 it shows the belt, the announcement, Hint, Run and the current traveler without scrolling.
+- Pick a traveler or a suitcase, and type. Type the whole word, straight over the letters that are already there. On a printed letter, the same key moves past it, and any other goes on the word's next suitcase that isn't printed. The arrows move about, and Enter goes to the next unfinished word. A phone gets a keypad, and at 390 by 700 it shows the belt, the announcement, Hint, Run and the current traveler without scrolling.
 - A flight or charter that's opened by a button, or played again, shows from the top of the page. A move, or catching up with another tab, doesn't jump there. Only a cleared flight that's opened by its address starts further down, at Next flight.
 - The cursor starts on the first traveler who doesn't read a word, or on the first of all if everyone does. It does so after a reload, when a different flight or charter opens, and when a tab catches up with another, in the draft too.
 - Yellow letters are printed, and can't be changed. **Hint** prints one more, and can't be undone. Undo and Redo pass over any step that a hint has left with nothing to change, and are off when only those remain.
@@ -70,10 +70,11 @@ That hides the answer from a glance, but not from someone who works it out.
 
 ## Limits
 
-- **Typing the whole word is the way to type.** Just the missing letters may land in the wrong places, so MN on `YE·E·` gives `YEMN·`.
+- **Typing the whole word is the way to type.** Just the missing letters may land in the wrong places, so MN on `YE·E·` gives `YEMN·`. Leaving out one printed letter also skips any that come straight after it, so REEZE on `BRE··E` gives `BREREE`. And a key that matches the printed letter at the cursor is taken to be that letter, so BREZ gives `BREZ·E`.
 - **A save is believed about who has been through a run,** as long as they read a word.
 - **A killed browser may lose its last minute,** and two tabs that save in the same instant may lose a move.
-- **A tab that was opened before charters existed drops them and the draft when it saves,** and so would a rollback. The old text is kept as `progress.replaced`.
+- **A tab that was opened before charters existed can't save once a newer tab has saved anything.** It says so and drops nothing of theirs, but its own moves from then on are lost when it's reloaded or closed.
+- **A rollback to before charters drops them and the draft at its first save.** The old text is kept as `progress.replaced`. This limit and the one above were checked by hand, with that build in Chromium.
 
 ## The rules that it keeps
 
@@ -106,7 +107,7 @@ Here the *working belt* is the one that a flight was built from. The *original w
 **Saving**
 
 - A game resumes from its save with the same letters, hints and people at home, as long as its puzzle is the same. No two nightly flights share a place in the save.
-- A game or the draft is only ever saved in place of a different one. That this is the one on the screen, and that every real change is saved, are only tested.
+- The page asks to save a game or the draft only if it differs from an earlier one that the page names. That this is the one on the screen, and that every real change is saved, are only tested.
 - Saving a game changes no other game, and not the draft. Saving a charter's game also leaves alone which nightly flights are cleared, and which is the latest. That saving a nightly game keeps the other flights marked as cleared is only tested.
 - A tab that couldn't save takes any game or draft that another tab has saved since, in place of its own, so it can lose letters and hints there. It keeps the rest of its work, and every cleared flight stays marked. Noticing the failure and saving again are only tested.
 
@@ -161,7 +162,7 @@ Whose notes ring is tested, and that a run finishes with the sound on, but not h
 | play.stet | The game on the screen, and what the player can do to it |
 | making.stet | The draft, and what its maker can do to it |
 | address.stet, hall.stet | Which screen the address asks for, and so which belt the keys and views get |
-| keys.stet, progress.stet, sound.stet | The keyboard, saving and the notes of a run |
+| keys.stet, progress.stet, sound.stet | The keyboard and its focus, saving and the notes of a run |
 | views/ | The HTML and SVG, each file with its own styles |
 
 **To add a word,** put it in its subject's row of the table `added_to`, in rules/subjects.stet, with a new row if there's none. It needs three to seven letters from A to Z, and a bird or a sea creature then counts as an animal too. That can't change a flight's travelers, printed letters or hints. Run `stet test`, where a test of a count or of Peek may need the new word. Don't take a word away or reorder the subjects, since that would break charters' links.

@@ -25,6 +25,13 @@ test "a typed word goes on the belt, and into every reading that crosses it" {
   expect verdicts(tab) == ["ready", "1 word fits", "1 word fits"]
 }
 
+test "leaving out printed letters gives what the README says" {
+  (keys, reading) = each(("reeze", "BREREE"), ("brez", "BREZ.E"), ("eze", "BREEZE"))
+  tab = open_tab("/")
+  type_words(tab, keys)
+  expect shown_readings(tab)[0] == reading
+}
+
 test "a wrong letter leaves just its own readers stuck, until it's erased" {
   tab = open_tab("/")
   tab.click("Suitcase 13")
