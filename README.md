@@ -14,7 +14,7 @@ The page is written in Stet, whose pages are experimental. It has been tried onl
 ## How to play
 
 - Pick a traveler or a suitcase, and type. Type the whole word, straight over the letters that are already there. On a printed letter, the same key moves past it, and any other goes on the word's next suitcase that isn't printed. The arrows move about, and Enter goes to the next unfinished word. A phone gets a keypad, and at 390 by 700 it shows the belt, the announcement, Hint, Run and the current traveler without scrolling.
-- A flight or charter that's opened by a button, or played again, shows from the top of the page. A move, or catching up with another tab, doesn't jump there. Only a cleared flight that's opened by its address starts further down, at Next flight.
+- A flight or charter that's opened by a button, or played again, shows from the top of the page. A move, or catching up with another tab, doesn't jump there. A cleared flight that's opened by its address scrolls as far as Next flight.
 - The cursor starts on the first traveler who doesn't read a word, or on the first of all if everyone does. It does so after a reload, when a different flight or charter opens, and when a tab catches up with another, in the draft too.
 - Yellow letters are printed, and can't be changed. **Hint** prints one more, and can't be undone. Undo and Redo pass over any step that a hint has left with nothing to change, and are off when only those remain.
 - After a click or tap on any control, in play or in the draft, Enter does what it does after typing. On a cleared flight, that's to press Next flight or its like. Enter also presses a control that you've reached by Tab, or that has the focus in a dialog or gets it back from one.
@@ -137,7 +137,7 @@ Here the *working belt* is the one that a flight was built from. The *original w
 - The page shows what the rules say: the letters, the routes, the counts, Peek's groups, who's stuck, and who lights up, leaves and is named in a run. Each control makes the right move, and whole flights are played at random in two tabs beside a plain model.
 - Leaving out printed letters, which letter Backspace picks, the cursor's other moves, Undo and Redo, that a hint prefers the suitcase at the cursor, addresses and a phone's width.
 - Crossing off on the page: the alphabetical order, when crosses go and when they stay, that they leave Undo and the stored text alone and make nobody stuck, and that a run or a draft allows none. It's tried at random beside a plain model, while two tabs change the belt.
-- What Enter does after a click on each control that Tab can find, and after a tap, Tab or a dialog, and where the focus goes in Peek, and that it's in view there. The keypad hides nothing that Tab reaches, and a cleared flight keeps the focus on Next flight.
+- What Enter does after a click on each control that Tab can find, and after a tap, Tab or a dialog. Where the focus goes in Peek, and that it's in view there. The keypad hides nothing that Tab reaches, and a cleared flight keeps the focus on Next flight.
 - A save reaches the browser's storage and comes back, and one that's already there still opens. No move erases another tab's save, even before this tab has heard of it, and what changes nothing leaves the stored text and other tabs alone. A tab saves again after storage was full, which is tried at random in two tabs beside a plain model.
 - Whatever JSON takes the place of any part of one flight's save, the other flights keep their games and marks. That goes for a charter's too, and a damaged draft costs no flight its game.
 - Making a flight on the page: its forms, typing, printing, Undo and Redo, the checks' wording, and that the link and the address carry the code. Find a word and the fifth check are also compared with brute force. Charters and the draft are tried in two tabs and with storage full, and a damaged link saves nothing.
