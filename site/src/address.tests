@@ -1,5 +1,7 @@
 import test_tabs { css, open_tab }
-import ./helpers { open_muted, opening_belt, shown_belt, shown_readings, type_words, verdicts }
+import ./helpers {
+  clear_with, open_muted, opening_belt, shown_belt, shown_readings, type_words, verdicts,
+}
 import ./rules/charter { code_of, panda_code }
 import ./rules/draft { panda_draft }
 
@@ -16,8 +18,7 @@ test "a link opens as an unplayed charter, which stays cleared and marks no nigh
   tab.click("Suitcase 5")
   tab.click("Hint")
   expect tab.texts(css(".suitcase.printed")) == ["P", "D", "P"]
-  type_words(tab, " sun penguin aspen panda ")
-  tab.click("Skip ahead")
+  clear_with(tab, " sun penguin aspen panda")
   tab.reload()
   expect tab.is_visible("The charter is cleared") and not tab.is_visible("Next flight")
   tab.click("Play it again")
@@ -30,8 +31,7 @@ test "a link opens as an unplayed charter, which stays cleared and marks no nigh
 
 test "a link that has two solutions opens, and either clears it" {
   tab = open_muted("/?c={code_of(panda_draft([]))}")
-  type_words(tab, "penguin aspen {each("panda", "manta")} sun ")
-  tab.click("Skip ahead")
+  clear_with(tab, "penguin aspen {each("panda", "manta")} sun")
   expect tab.is_visible("The charter is cleared")
 }
 

@@ -1,6 +1,6 @@
 import random
 import test_tabs { BrowserTab, css }
-import ./helpers { open_muted, shown_belt, shown_readings, verdicts }
+import ./helpers { open_muted, run_through, shown_belt, shown_readings, verdicts }
 import ./rules/subjects { Subject }
 
 with test_tabs
@@ -66,8 +66,7 @@ test "a flight that's played at random in two tabs agrees with a plain model, un
         model.letters = model.printed
       }
       :run => {
-        tabs[0].click("Run the belt")
-        tabs[0].click("Skip ahead")
+        run_through(tabs[0])
         model.is_home.fill(true)
       }
       :reload => tabs[0].reload()

@@ -1,6 +1,7 @@
 import test_tabs { BrowserTab, css }
 import ./helpers {
-  open_muted, open_on_phone, open_with_draft, shown_belt, shown_readings, type_words, verdicts,
+  clear_with, open_muted, open_on_phone, open_with_draft, shown_belt, shown_readings, type_words,
+  verdicts,
 }
 import ./rules/charter { panda_code }
 import ./rules/draft { panda_draft }
@@ -145,8 +146,7 @@ test "crossing off every word that fits leaves nobody stuck, and keeps nobody fr
   expect tab.texts(css(".groups > p:first-child"))
     == ["No word fits the letters that are there now."]
   peek_at(tab, 0)
-  type_words(tab, "breeze yemen helmet ")
-  tab.click("Skip ahead")
+  clear_with(tab, "breeze yemen helmet")
   expect tab.is_visible("Everyone has gone home.")
 }
 

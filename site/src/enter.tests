@@ -1,10 +1,10 @@
 // What Enter does after the mouse or a finger has been used.
-import json
 import test_tabs { BrowserTab, css, role }
-import ./helpers { cursor_in, open_muted, open_on_phone, open_with_draft, type_words }
+import ./helpers {
+  clear_with, cursor_in, open_muted, open_on_phone, open_with_draft, store_draft, type_words,
+}
 import ./rules/charter { panda_code }
 import ./rules/draft { panda_draft }
-import ./rules/progress { Progress }
 
 with test_tabs
 
@@ -39,7 +39,7 @@ test "after a click on any control that Tab can find, Enter does what it does af
 fn set_up(tab: BrowserTab, screen: Screen) {
   tab.resize(900, 700)
   tab.store(:local, "sound", "false")
-  tab.store(:local, "progress", json.encode(Progress { draft: panda_draft([1, 9]) }))
+  store_draft(tab, panda_draft([1, 9]))
   tab.visit(match screen {
     :flight | :cleared_flight => "/?night=1&flight=1"
     :charter => "/?c={panda_code}"
@@ -47,8 +47,7 @@ fn set_up(tab: BrowserTab, screen: Screen) {
   })
 
   if screen == :cleared_flight {
-    type_words(tab, "breeze yemen helmet ")
-    tab.click("Skip ahead")
+    clear_with(tab, "breeze yemen helmet")
   } else {
     tab.click(css("summary"))
   }

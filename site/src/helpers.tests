@@ -58,6 +58,18 @@ pub fn type_words(tab: BrowserTab, words: Str) {
   }
 }
 
+// Runs the belt, and skips to the end of the run.
+pub fn run_through(tab: BrowserTab) {
+  tab.click("Run the belt")
+  tab.click("Skip ahead")
+}
+
+// Types words that finish the belt, runs it with Enter, and skips to the end of the run.
+pub fn clear_with(tab: BrowserTab, words: Str) {
+  type_words(tab, "{words} ")
+  tab.click("Skip ahead")
+}
+
 pub fn tab_to(tab: BrowserTab, target: Str) {
   while not tab.is_focused(target) { tab.press("tab") }
 }
@@ -84,8 +96,13 @@ pub fn print_or_unprint(tab: BrowserTab, suitcases: [Int]) {
 
 pub fn open_with_draft(made: Draft) -> BrowserTab {
   tab = open_muted("/?make")
-  tab.store(:local, "progress", "\{\"draft\":{json.encode(made)}}")
+  store_draft(tab, made)
   tab
+}
+
+// The tab hears this as another tab's save, which has the draft and nothing else.
+pub fn store_draft(tab: BrowserTab, made: Draft) {
+  tab.store(:local, "progress", "\{\"draft\":{json.encode(made)}}")
 }
 
 // The letters that are drawn on the suitcases, with a dot for each blank.

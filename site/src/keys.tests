@@ -1,7 +1,7 @@
 import test_tabs { css, open_tab, role, wait }
 import ./helpers {
-  cursor_in, open_muted, opening_belt, shown_belt, shown_readings, solved_belt, tab_to, type_words,
-  verdicts,
+  clear_with, cursor_in, open_muted, opening_belt, shown_belt, shown_readings, solved_belt, tab_to,
+  type_words, verdicts,
 }
 
 with test_tabs
@@ -85,8 +85,7 @@ test "for someone who asks for less motion, Enter goes on from a cleared flight"
 test "no key but Enter takes the focus from Next flight" {
   game_keys = commands.map(command => command.keys.replace("mod", "ctrl")) + ["a"]
   tab = open_muted("/")
-  type_words(tab, "breeze yemen helmet ")
-  tab.click("Skip ahead")
+  clear_with(tab, "breeze yemen helmet")
   tab.press(each(game_keys.filter(key => key != "enter")))
   expect tab.is_focused("Next flight")
 }

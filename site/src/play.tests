@@ -1,6 +1,7 @@
 import test_tabs { BrowserTab, css, open_tab, wait }
 import ./helpers {
-  cursor_in, open_muted, opening_belt, shown_belt, solved_belt, type_words, verdicts,
+  clear_with, cursor_in, open_muted, opening_belt, run_through, shown_belt, solved_belt, type_words,
+  verdicts,
 }
 import ./rules/charter { panda_code }
 import ./sound { Bells }
@@ -54,13 +55,15 @@ test "a traveler who went home comes back if their word is spoiled" {
 test "someone who's at home sits out the next run" {
   tab = open_muted("/")
   type_words(tab, "breeze")
-  expect run_through(tab) == "Ada went home"
+  run_through(tab)
+  expect headline(tab) == "Ada went home"
   type_words(tab, "yemen")
   tab.click("Run the belt")
   expect tab.texts(css(".suitcase.watched")) == ["Y", ""]
   tab.click("Skip ahead")
   expect headline(tab) == "Bo went home"
-  expect run_through(tab) == "Nobody else could read a word"
+  run_through(tab)
+  expect headline(tab) == "Nobody else could read a word"
   expect verdicts(tab) == ["home", "home", "1 word fits"]
 }
 
@@ -101,7 +104,8 @@ test "whoever is at home, just the others light up, ring and are named"
 test "someone who has come back takes part again" with Bells = SilentBells {} {
   tab = open_muted("/")
   type_words(tab, "breeze")
-  expect run_through(tab) == "Ada went home"
+  run_through(tab)
+  expect headline(tab) == "Ada went home"
   type_words(tab, "yema")
   tab.click("Undo")
   tab.click("Sound is off")
@@ -172,8 +176,7 @@ test "plural parts of the body are counted and accepted" {
 
 test "either of a flight's two solutions clears it" {
   tab = open_muted("/?night=30&flight=3")
-  type_words(tab, "{each("pear", "peas")} lemon hail maple ")
-  tab.click("Skip ahead")
+  clear_with(tab, "{each("pear", "peas")} lemon hail maple")
   expect tab.is_visible("Everyone has gone home.")
 }
 
@@ -189,7 +192,7 @@ test "however a game arrives, the cursor is on the first traveler who doesn't re
 
   (tab, other) = (open_muted("/"), open_muted("/", browser: "another"))
   type_words(other, typed)
-  if is_run { _ = run_through(other) }
+  if is_run { run_through(other) }
   for arrival in Arrival.all {
     arrive(tab, arrival, other.stored(:local, "progress"))
     expect shown_belt(tab) == shown_belt(other)
@@ -224,7 +227,7 @@ test "so it is on a charter that Back returns to" {
 test "coming back to a flight, the cursor is on Bo, so typing doesn't spoil Ada's word" {
   tab = open_muted("/")
   type_words(tab, "breeze")
-  _ = run_through(tab)
+  run_through(tab)
   tab.click("00:20 from Oslo")
   tab.click("23:05 from Lisbon")
   expect cursor_in(tab).starts_with("Bo's letter 1,")
@@ -235,17 +238,11 @@ test "coming back to a flight, the cursor is on Bo, so typing doesn't spoil Ada'
 test "a tab that catches up with another has its cursor on Bo too" {
   (first, second) = (open_muted("/"), open_muted("/"))
   type_words(second, "breeze")
-  _ = run_through(second)
+  run_through(second)
   expect verdicts(first)[0] == "home" and cursor_in(first).starts_with("Bo's letter 1,")
 }
 
 fn notes_rung_by(who: Int) -> Int { Bells.ring.calls.count(call => call.args.who == who) }
-
-fn run_through(tab: BrowserTab) -> Text {
-  tab.click("Run the belt")
-  tab.click("Skip ahead")
-  headline(tab)
-}
 
 fn headline(tab: BrowserTab) -> Text { tab.texts(css(".announcement"))[0].cut('.').0 }
 

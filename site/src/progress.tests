@@ -2,7 +2,8 @@ import json
 import random
 import test_tabs { BrowserTab, css, role, wait }
 import ./helpers {
-  cursor_in, open_muted, opening_belt, shown_belt, shown_readings, type_words, verdicts,
+  clear_with, cursor_in, open_muted, opening_belt, run_through, shown_belt, shown_readings,
+  type_words, verdicts,
 }
 import ./rules/charter { code_of, panda_code }
 import ./rules/draft { panda_draft }
@@ -126,10 +127,7 @@ fn prepare_for(move: Move, tab: BrowserTab) {
     :redo => tab.click("Undo")
     :peeked_word => tab.click(css("summary"))
     :end_run => tab.click("Run the belt")
-    :play_again => {
-      type_words(tab, "met ")
-      tab.click("Skip ahead")
-    }
+    :play_again => { clear_with(tab, "met") }
     else => {}
   }
 }
@@ -163,8 +161,7 @@ fn stored_text(tab: BrowserTab) -> Text {
 
 test "one flight's damaged letters cost no other flight its game or its mark" {
   tab = open_muted("/")
-  type_words(tab, "breeze yemen helmet ")
-  tab.click("Skip ahead")
+  clear_with(tab, "breeze yemen helmet")
   tab.click("00:20 from Oslo")
   type_words(tab, "poppy")
   letters = json.quote(shown_belt(tab))
@@ -307,8 +304,7 @@ test "no move replaces a game that was saved while this tab couldn't, and the ta
 test "a flight that was cleared while storage was full is saved by a move on the next one" {
   tab = open_muted("/")
   tab.set_storage_full(true)
-  type_words(tab, "breeze yemen helmet ")
-  tab.click("Skip ahead")
+  clear_with(tab, "breeze yemen helmet")
   tab.click("Next flight")
   tab.set_storage_full(false)
   tab.store(:local, "progress", `{"cleared":[5]}`, is_heard: each(true, false))
@@ -325,8 +321,7 @@ test "Backspace, a printed letter and an empty run in one tab don't erase anothe
   second.press("backspace")
   second.click(css(".board .who-1 .about"))
   second.press("s")
-  second.click("Run the belt")
-  second.click("Skip ahead")
+  run_through(second)
   expect shown_belt(first) == "CES..PLRI..N."
   first.click(css(".board .who-2 .about"))
   type_words(first, "apron")
@@ -379,8 +374,7 @@ test "but a tab that's behind catches up at it" {
 
 fn prepare_to_idle(idle: Idle, tab: BrowserTab) {
   type_words(tab, "breeze")
-  tab.click("Run the belt")
-  tab.click("Skip ahead")
+  run_through(tab)
   if idle == :same_word { tab.click(css("summary")) }
 }
 
@@ -394,10 +388,7 @@ fn stay_idle(idle: Idle, tab: BrowserTab) {
       tab.press("z")
     }
     :same_word => tab.click("BREEZE")
-    :run_for_nobody => {
-      tab.click("Run the belt")
-      tab.click("Skip ahead")
-    }
+    :run_for_nobody => run_through(tab)
   }
 }
 

@@ -1,9 +1,7 @@
-import json
 import test_tabs { BrowserTab, css, role }
-import ./helpers { expect_flight_in_sight, is_inside, open_on_phone, shown_belt }
+import ./helpers { expect_flight_in_sight, is_inside, open_on_phone, shown_belt, store_draft }
 import ./rules/charter { panda_code }
 import ./rules/draft { panda_draft }
-import ./rules/progress { Progress }
 
 with test_tabs
 
@@ -49,7 +47,7 @@ test "whatever button opens a flight, cleared or not, it shows from the top" {
 test "and so does a charter that's opened from its draft, cleared or not" {
   set_time_limit(120s)
   phone = open_on_phone("/?make")
-  phone.store(:local, "progress", json.encode(Progress { draft: panda_draft([1, 9]) }))
+  store_draft(phone, panda_draft([1, 9]))
   for _ in 0..2 {
     scroll_down(phone, 20.0)
     phone.tap(css(".sharing a"))
@@ -82,7 +80,7 @@ test "a move, or catching up with another tab, leaves the page where it is" {
 test "on a phone, every dialog opens with a button in view that closes it" {
   set_time_limit(120s)
   phone = open_on_phone("/?make")
-  phone.store(:local, "progress", json.encode(Progress { draft: panda_draft([]) }))
+  store_draft(phone, panda_draft([]))
   for (opener, closer) in [
     ("How to play", "Back to the belt"),
     ("Find a word", "Back to the belt"),

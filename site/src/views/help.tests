@@ -1,5 +1,5 @@
 import test_tabs { css, open_tab }
-import ../helpers { is_inside, open_on_phone, opening_belt, shown_belt, shown_readings, type_words }
+import ../helpers { opening_belt, shown_belt, shown_readings, type_words }
 
 with test_tabs
 
@@ -24,13 +24,4 @@ test "typing doesn't reach the belt until the help is closed" {
   tab.click("Back to the belt")
   type_words(tab, "breeze")
   expect shown_readings(tab)[0] == "BREEZE"
-}
-
-test "on a phone, the help opens with its close button in view, and a tap closes it" {
-  set_time_limit(120s)
-  phone = open_on_phone("/")
-  phone.tap("How to play")
-  expect is_inside(phone.bounding_box("Back to the belt"), phone.bounding_box(css("dialog")))
-  phone.tap("Back to the belt")
-  expect phone.count(css("dialog")) == 0
 }

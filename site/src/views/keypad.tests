@@ -1,6 +1,6 @@
 import test_tabs { css, open_blank_tab, role, wait }
 import ../helpers {
-  expect_on_first_screen, open_muted, open_on_phone, open_with_draft, shown_belt, solved_belt,
+  expect_flight_in_sight, open_muted, open_on_phone, open_with_draft, shown_belt, solved_belt,
 }
 import ../rules/belt { all_places, spell }
 import ../rules/draft { panda_draft }
@@ -24,14 +24,9 @@ test "a flight can be cleared on a phone, by the keypad alone" {
 test "a phone shows the belt, the announcement, Hint, Run and the keypad without scrolling" {
   set_time_limit(120s)
   flight = Flight { night: each(1, 365), number: 6 }
-  parts: List<Text> = [
-    css(".carousel"), css(".announcement"), "Hint", "Run the belt", css(".keypad"),
-  ]
-
   tab = open_on_phone("/?night={flight.night}&flight=6")
   for _ in 0..7 {
-    expect_on_first_screen(tab, parts)
-    expect tab.is_visible(css(".keypad .traveler.selected"))
+    expect_flight_in_sight(tab)
     tab.tap("Next")
   }
 
@@ -45,7 +40,7 @@ test "a phone shows the belt, the announcement, Hint, Run and the keypad without
   tab.set_reduced_motion(true)
   tab.tap("Run the belt")
   expect tab.count(css(".gone")) == 6
-  expect_on_first_screen(tab, parts)
+  expect_flight_in_sight(tab)
 }
 
 test "the busiest flight, and a draft with its link, fit the width of any screen" {

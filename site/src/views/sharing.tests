@@ -1,7 +1,7 @@
 import test_tabs { BrowserTab, css, role }
 import ../helpers {
-  add_traveler, describe_traveler, expect_on_first_screen, open_on_phone, open_with_draft,
-  print_or_unprint, shown_belt, type_words, verdicts,
+  add_traveler, clear_with, describe_traveler, expect_on_first_screen, open_on_phone,
+  open_with_draft, print_or_unprint, shown_belt, type_words, verdicts,
 }
 import ../rules/charter { panda_code }
 import ../rules/draft { bird, draft_of, panda_draft, plant }
@@ -91,8 +91,7 @@ test "a maker can clear their own charter, added word and all, and the draft is 
   link = linked_address(tab)
   tab.click(css(".sharing a"))
   expect link == tab.address() and shown_belt(tab) == "............."
-  type_words(tab, "penguin peas tape ")
-  tab.click("Skip ahead")
+  clear_with(tab, "penguin peas tape")
   expect tab.texts(css(".farewell button")) == ["Make a flight", "Play it again"]
   tab.press("enter")
   expect shown_belt(tab) == "PPIEENNATGSAU" and linked_address(tab) == link

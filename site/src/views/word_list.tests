@@ -1,9 +1,7 @@
-import json
 import random
 import test_tabs { BoundingBox, BrowserTab, css, open_tab }
-import ../helpers { is_inside, open_on_phone, shown_readings, tab_to, type_words }
+import ../helpers { is_inside, open_on_phone, shown_readings, store_draft, tab_to, type_words }
 import ../rules/draft { bird, draft_of, weather }
-import ../rules/progress { Progress }
 
 with test_tabs
 
@@ -71,7 +69,7 @@ test "wherever the keys take the focus in Peek it's in view, however far the whe
   var rng = random.new(width)
   tab = open_on_phone(address)
   tab.resize(width, height)
-  tab.store(:local, "progress", json.encode(Progress { draft: draft_of([bird, weather], "") }))
+  store_draft(tab, draft_of([bird, weather], ""))
   tab.press("up")
   tab.tap(css("summary"))
   for _ in 0..40 {
