@@ -9,13 +9,11 @@ import ./rules/draft { panda_draft }
 with test_tabs
 
 // Night 2's third flight has Kofi, Lena, Mei and Nico.
-const hanoi: Str = "/?night=2&flight=3"
-const hanoi_belt: Str = "..S...LR....."
-const lena = 1
+pub const hanoi: Str = "/?night=2&flight=3"
+pub const hanoi_belt: Str = "..S...LR....."
+pub const lena = 1
 const mei = 2
 const nico = 3
-
-type Gesture = click | double_click | tap
 
 test "the ticket's first five cases, which follow one another" {
   tab = open_muted(hanoi)
@@ -160,39 +158,6 @@ test "nothing is crossed off or brought back while the belt runs" {
   expect not tab.is_disabled("Cross off SPINE") and not tab.is_disabled("Bring back SCALP")
 }
 
-test "a click, a double click or a tap in Peek acts on one word, and Enter then goes on" {
-  set_time_limit(120s)
-  (target, belt, crossed) = each(
-    ("SINEW", ".WS..ILRN..E.", "SCALP SKULL"),
-    ("Cross off SINEW", hanoi_belt, "SCALP SINEW SKULL"),
-    ("Bring back SCALP", hanoi_belt, "SKULL"),
-  )
-
-  tab = open_muted(hanoi)
-  peek_at(tab, lena)
-  cross_off_each(tab, "SCALP SKULL")
-  match each(Gesture.all) {
-    :click => tab.click(target)
-    :double_click => tab.double_click(target)
-    :tap => tab.tap(target)
-  }
-
-  tab.press("enter")
-  expect shown_belt(tab) == belt and tab.has_text(css(".board .selected"), "Mei")
-  peek_at(tab, lena)
-  expect crossed_off(tab) == crossed
-}
-
-test "Enter goes on after a click on a word in a draft's Peek too" {
-  tab = open_with_draft(panda_draft([]))
-  tab.click("Suitcase 13")
-  tab.press("backspace")
-  peek_at(tab, 2)
-  tab.click("PANDA")
-  tab.press("enter")
-  expect tab.has_text(css(".board .selected"), "Kofi")
-}
-
 test "the keyboard stays in the list, to the last cross and the last word that's brought back" {
   key = each("enter", "space")
   tab = open_muted(hanoi)
@@ -213,15 +178,6 @@ test "the keyboard stays in the list, to the last cross and the last word that's
   expect shown_belt(tab) == hanoi_belt and tab.has_text(css(".board .selected"), "Lena")
 }
 
-test "a click takes Enter back from a cross that Tab had reached" {
-  tab = open_muted(hanoi)
-  peek_at(tab, lena)
-  tab.focus("Cross off SCALP")
-  tab.click("Cross off SPINE")
-  tab.press("enter")
-  expect tab.has_text(css(".board .selected"), "Mei") and verdicts(tab)[lena] == "4 words fit"
-}
-
 test "a tap in Peek doesn't scroll a phone's page" {
   set_time_limit(120s)
   phone = open_on_phone("/?c={panda_code}")
@@ -233,12 +189,12 @@ test "a tap in Peek doesn't scroll a phone's page" {
   expect phone.bounding_box(css("header")).y < 0.0
 }
 
-fn peek_at(tab: BrowserTab, who: Int) {
+pub fn peek_at(tab: BrowserTab, who: Int) {
   tab.click(css(".board .who-{who} .about"))
   if not tab.is_visible(css(".groups")) { tab.click(css("summary")) }
 }
 
-fn cross_off_each(tab: BrowserTab, words: Str) {
+pub fn cross_off_each(tab: BrowserTab, words: Str) {
   for word in words.words() { tab.click("Cross off {word}") }
 }
 
@@ -246,6 +202,6 @@ fn fitting(tab: BrowserTab) -> Text { tab.texts(css(".fitting .word")).join(" ")
 
 fn clashing(tab: BrowserTab) -> Text { tab.texts(css(".clashing .word")).join(" ") }
 
-fn crossed_off(tab: BrowserTab) -> Text { tab.texts(css(".crossed-off .word")).join(" ") }
+pub fn crossed_off(tab: BrowserTab) -> Text { tab.texts(css(".crossed-off .word")).join(" ") }
 
 fn is_ruled_out(tab: BrowserTab, word: Str) -> Bool { tab.has_text(css(".ruled-out"), word) }

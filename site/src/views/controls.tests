@@ -1,14 +1,8 @@
 import random
-import test_tabs { BrowserTab, css, open_tab, role, wait }
-import ../helpers {
-  open_muted, opening_belt, shown_belt, shown_readings, solved_belt, tab_to, type_words,
-}
+import test_tabs { BrowserTab, css, open_tab, wait }
+import ../helpers { opening_belt, shown_belt, shown_readings, solved_belt, type_words }
 
 with test_tabs
-
-type Gesture = click | double_click | tap
-
-const tools: List<Text> = ["Hint", "Undo", "Redo", "Clear the belt"]
 
 test "Undo and Redo step through the letters that changed, and through clearing" {
   tab = open_tab("/")
@@ -146,59 +140,6 @@ test "a double click costs one hint" {
   tab = open_tab("/")
   tab.double_click("Hint")
   expect tab.count(css(".suitcase.printed")) == 7
-}
-
-test "Enter after a click on Hint goes to the next word, but takes a hint after Tab" {
-  tab = open_tab("/")
-  tab.click("Hint")
-  expect shown_belt(tab) == ".EB...RMYEE.."
-  tab.press("enter")
-  expect shown_belt(tab) == ".EB...RMYEE.." and tab.has_text(css(".board .selected"), "Bo")
-  tab_to(tab, "Hint")
-  tab.press("enter")
-  expect tab.count(css(".suitcase.printed")) == 8
-}
-
-test "however a tool is clicked or tapped, Enter then does what it does after typing" {
-  set_time_limit(120s)
-  (tool, tab) = (role(:button, each(tools)), open_with_every_tool_on())
-  match each(Gesture.all) {
-    :click => tab.click(tool)
-    :double_click => tab.double_click(tool)
-    :tap => tab.tap(tool)
-  }
-
-  before = shown_belt(tab)
-  tab.press("enter")
-  expect shown_belt(tab) == before and tab.has_text(css(".board .selected"), "Cleo")
-}
-
-test "Enter presses any tool that Tab has reached, and can press it again" {
-  tool = role(:button, each(tools))
-  (tab, clicked) = (open_with_every_tool_on(), open_with_every_tool_on(browser: "another"))
-  tab_to(tab, tool)
-  for _ in 0..2 {
-    if clicked.is_disabled(tool) { break }
-    tab.press("enter")
-    clicked.click(tool)
-    expect shown_belt(tab) == shown_belt(clicked)
-  }
-}
-
-test "Enter runs a belt that a click on Hint has finished" {
-  tab = open_muted("/")
-  type_words(tab, "breeze yemen helme")
-  tab.click("Hint")
-  tab.press("enter")
-  expect tab.is_visible("Skip ahead")
-}
-
-// The cursor is with Bo, and there are three steps to undo and three to redo.
-fn open_with_every_tool_on(browser: Str = "tab") -> BrowserTab {
-  tab = open_tab("/", browser: browser)
-  type_words(tab, " yeabcdef")
-  for _ in 0..3 { tab.press("ctrl+z") }
-  tab
 }
 
 fn type_in(tab: BrowserTab, suitcase: Int, key: Str) {
