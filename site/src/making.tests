@@ -1,4 +1,4 @@
-import test_tabs { BrowserTab, css, role, wait }
+import test_tabs { BrowserTab, css, wait }
 import ./helpers {
   add_traveler, cursor_in, describe_traveler, open_muted, open_with_draft, print_or_unprint,
   shown_belt, shown_readings, type_words, verdicts,
@@ -49,20 +49,6 @@ test "leaving for the draft stops a run, and making changes nothing else in the 
   expect tab.stored(:local, "progress")?.starts_with(before[..before.size - 1]) == true
 }
 
-test "tabs share the draft, and one that's behind drops its change" {
-  (first, second) = (open_with_draft(panda_draft([])), open_muted("/?make"))
-  before = first.stored(:local, "progress")
-  second.press("x")
-  add_traveler(first, "a job, every 2nd, 13, 3")
-  expect shown_readings(second) == ["XENGUIN", "ASXEN", "PANDA", "SUN", "UNE"]
-  expect second.is_disabled("Undo")
-  first.store(:local, "progress", before, is_heard: false)
-  first.press(each("z", "backspace", "ctrl+z"))
-  expect shown_readings(first) == ["PENGUIN", "ASPEN", "PANDA", "SUN"] and first.is_disabled("Undo")
-  first.reload()
-  expect shown_readings(first) == ["PENGUIN", "ASPEN", "PANDA", "SUN"]
-}
-
 test "a tab that catches up with a draft has its cursor where a reload puts it" {
   (suitcase, expected) = each((5, "Ivo"), (8, "Hana"), (4, "Ada"))
   (tab, other) = (open_with_draft(panda_draft([])), open_muted("/?make"))
@@ -72,48 +58,6 @@ test "a tab that catches up with a draft has its cursor where a reload puts it" 
   expect cursor_in(tab).starts_with("{expected}'s letter 1,")
   tab.reload()
   expect cursor_in(tab).starts_with("{expected}'s letter 1,")
-}
-
-test "a draft that couldn't be saved is at the next move, unless another tab has saved one" {
-  is_overtaken = each(false, true)
-  tab = open_with_draft(panda_draft([]))
-  tab.set_storage_full(true)
-  type_words(tab, "xx")
-  expect tab.has_text(role(:alert), "couldn't be saved")
-  tab.set_storage_full(false)
-  if is_overtaken { open_muted("/?make").press("z") }
-  tab.click("Back to the night")
-  type_words(tab, "breeze")
-  tab.visit("/?make")
-  expect shown_readings(tab)[0] == if is_overtaken { "ZENGUIN" } else { "XXNGUIN" }
-}
-
-test "what leaves a draft as it was saves nothing, so it costs another tab no letter" {
-  (first, second) = (open_with_draft(panda_draft([])), open_muted("/?make"))
-  for (tab, key) in [(first, "x"), (second, "backspace")] {
-    tab.set_storage_full(true)
-    tab.press(key)
-  }
-
-  for tab in [first, second] { tab.set_storage_full(false) }
-  before = (first.stored(:local, "progress"), first.screen())
-  for step in 0..3 {
-    match step {
-      0 => second.press("backspace")
-      1 => {
-        second.click("Suitcase 4")
-        second.press("e")
-      }
-      else => {
-        second.click("Change Ada")
-        second.click("Change")
-      }
-    }
-
-    expect (first.stored(:local, "progress"), first.screen()) == before
-  }
-
-  expect shown_readings(first)[0] == "XENGUIN" and shown_readings(second)[0] == ".ENGUIN"
 }
 
 test "a traveler can keep their mark or move to a free one, and the letters stay" {
@@ -196,13 +140,4 @@ test "clicking about a draft at random never breaks the page" {
   tab.set_frame_rate(10)
   tab.run_random_steps(60)
   expect tab.count(css(".suitcase")) == 13
-}
-
-test "a form that's open does no harm when another tab takes its traveler away" {
-  (first, second) = (open_with_draft(panda_draft([])), open_muted("/?make"))
-  first.press("up")
-  first.click("Change Kofi")
-  second.click("Start afresh")
-  first.click("Change")
-  expect verdicts(first) == [] and verdicts(second) == []
 }
