@@ -1,4 +1,4 @@
-import test_tabs { css, open_tab }
+import test_tabs { css, open_tab, wait }
 import ./helpers {
   clear_with, open_muted, opening_belt, shown_belt, shown_readings, type_words, verdicts,
 }
@@ -6,6 +6,26 @@ import ./rules/charter { code_of, panda_code }
 import ./rules/draft { panda_draft }
 
 with test_tabs
+
+test "an address opens its flight, and the night's last leads to the next night" {
+  tab = open_muted("/?night=1&flight=6")
+  expect shown_readings(tab) == ["..E.", ".E.", ".A.", "....", ".A.", ".....", "...."]
+
+  // The birds are RHEA and WREN, and the vehicles are CAB, CAR and VAN.
+  expect verdicts(tab)[0] == "2 words fit" and verdicts(tab)[4] == "3 words fit"
+  type_words(tab, "wren red ray beer van deer")
+  tab.click("Run the belt")
+  wait(8s)
+  tab.click("Start night 2")
+  expect tab.is_visible("Night 2") and tab.address() == "/?night=2&flight=1"
+}
+
+test "an address that names no flight opens the first" {
+  tab = open_muted(
+    each("/?night=0&flight=1", "/?night=1&flight=7", "/?night=x&flight=", "/?night=366&flight=2")
+  )
+  expect shown_belt(tab) == opening_belt and tab.is_disabled("Previous night")
+}
 
 test "a link opens as an unplayed charter, which stays cleared and marks no nightly flight" {
   tab = open_muted("/?night=1&flight=2")

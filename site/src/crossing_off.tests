@@ -15,7 +15,7 @@ pub const lena = 1
 const mei = 2
 const nico = 3
 
-test "the ticket's first five cases, which follow one another" {
+test "a crossed-off word leaves the count, and the belt, the save and Undo stay as they were" {
   tab = open_muted(hanoi)
   peek_at(tab, lena)
   expect shown_belt(tab) == hanoi_belt and verdicts(tab)[lena] == "5 words fit"
@@ -28,13 +28,24 @@ test "the ticket's first five cases, which follow one another" {
   expect fitting(tab) == "SINEW SINUS SKULL SPINE" and crossed_off(tab) == "SCALP"
   expect shown_belt(tab) == hanoi_belt and tab.stored(:local, "progress") == save
   expect tab.is_disabled("Undo") and not tab.is_disabled("Redo")
+}
 
-  cross_off_each(tab, "SKULL SINUS SINEW")
+test "crossed-off words are in alphabetical order, and bringing one back isn't a move" {
+  tab = open_muted(hanoi)
+  peek_at(tab, lena)
+  for button in ["SCALP", "Undo"] { tab.click(button) }
+  save = tab.stored(:local, "progress")
+  cross_off_each(tab, "SCALP SKULL SINUS SINEW")
   expect verdicts(tab)[lena] == "1 word fits" and crossed_off(tab) == "SCALP SINEW SINUS SKULL"
   tab.click("Bring back SINUS")
   expect verdicts(tab)[lena] == "2 words fit" and shown_belt(tab) == hanoi_belt
   expect tab.stored(:local, "progress") == save and tab.is_disabled("Undo")
+}
 
+test "crosses outlast a word, Clear, Undo and Redo, and only those that fit change the count" {
+  tab = open_muted(hanoi)
+  peek_at(tab, lena)
+  cross_off_each(tab, "SCALP SKULL SINEW")
   peek_at(tab, nico)
   expect verdicts(tab)[nico] == "6 words fit"
   cross_off_each(tab, "LAMB LARK")
@@ -55,19 +66,23 @@ test "the ticket's first five cases, which follow one another" {
 
   cross_off_each(tab, "LOON")
   expect verdicts(tab)[nico] == "2 words fit"
-  tab.click("Clear the belt")
-  expect verdicts(tab)[nico] == "3 words fit"
-  tab.click("Undo")
-  expect verdicts(tab)[nico] == "2 words fit" and crossed_off(tab) == "LAMB LARK LOON"
+  for (button, count) in [("Clear the belt", 3), ("Undo", 2), ("Redo", 3)] {
+    tab.click(button)
+    expect verdicts(tab)[nico] == "{count} words fit" and crossed_off(tab) == "LAMB LARK LOON"
+  }
+}
 
-  tab.click("Redo")
-  tab.click("Suitcase 9")
-  tab.click("Hint")
+test "a word that a hint rules out stays crossed off until it's brought back" {
+  tab = open_with_crosses_and_a_hint()
   expect shown_belt(tab) == "..S...LRI...." and verdicts(tab)[nico] == "2 words fit"
   expect crossed_off(tab) == "LAMB LARK LOON" and not is_ruled_out(tab, "LAMB")
   tab.click("Bring back LAMB")
   expect is_ruled_out(tab, "LAMB") and verdicts(tab)[nico] == "2 words fit"
+}
 
+test "crosses are one tab's own, and outlast another's move but not a reload" {
+  tab = open_with_crosses_and_a_hint()
+  tab.click("Bring back LAMB")
   other = open_muted(hanoi)
   peek_at(other, nico)
   expect crossed_off(other) == ""
@@ -81,6 +96,18 @@ test "the ticket's first five cases, which follow one another" {
     peek_at(tab, who)
     expect crossed_off(tab) == ""
   }
+}
+
+// Lena and Nico have crosses, and then the I on suitcase 9 is printed. Peek shows Nico's list.
+fn open_with_crosses_and_a_hint() -> BrowserTab {
+  tab = open_muted(hanoi)
+  peek_at(tab, lena)
+  cross_off_each(tab, "SCALP")
+  peek_at(tab, nico)
+  cross_off_each(tab, "LAMB LARK LOON")
+  tab.click("Suitcase 9")
+  tab.click("Hint")
+  tab
 }
 
 test "a cross is for one traveler, and goes when the player leaves the flight" {

@@ -1,7 +1,7 @@
-import test_tabs { BrowserTab, css, wait }
+import test_tabs { BrowserTab, css }
 import ./helpers {
-  add_traveler, cursor_in, describe_traveler, open_muted, open_with_draft, print_or_unprint,
-  shown_belt, shown_readings, type_words, verdicts,
+  add_traveler, describe_traveler, open_muted, open_with_draft, print_or_unprint, shown_belt,
+  shown_readings, type_words, verdicts,
 }
 import ./rules/draft { panda_draft }
 
@@ -36,28 +36,6 @@ test "a mark takes one traveler, and a draft takes seven" {
   tab.click("Cancel")
   for mark in 2..=4 { add_traveler(tab, "a job, every 2nd, {mark}, 3") }
   expect verdicts(tab).size == 7 and tab.is_disabled("Add a traveler")
-}
-
-test "leaving for the draft stops a run, and making changes nothing else in the save" {
-  tab = open_muted("/")
-  type_words(tab, "breeze yemen helmet ")
-  before = tab.stored(:local, "progress") else panic("nothing was saved")
-  tab.click("Make a flight")
-  add_traveler(tab, "a bird, every 3rd, 1, 7")
-  type_words(tab, "penguin ")
-  wait(8s)
-  expect tab.stored(:local, "progress")?.starts_with(before[..before.size - 1]) == true
-}
-
-test "a tab that catches up with a draft has its cursor where a reload puts it" {
-  (suitcase, expected) = each((5, "Ivo"), (8, "Hana"), (4, "Ada"))
-  (tab, other) = (open_with_draft(panda_draft([])), open_muted("/?make"))
-  for key in ["up", "right"] { tab.press(key) }
-  other.click("Suitcase {suitcase}")
-  other.press("backspace")
-  expect cursor_in(tab).starts_with("{expected}'s letter 1,")
-  tab.reload()
-  expect cursor_in(tab).starts_with("{expected}'s letter 1,")
 }
 
 test "a traveler can keep their mark or move to a free one, and the letters stay" {

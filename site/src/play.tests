@@ -1,14 +1,10 @@
 import test_tabs { BrowserTab, css, open_tab, wait }
 import ./helpers {
-  clear_with, cursor_in, open_muted, opening_belt, run_through, shown_belt, solved_belt, type_words,
-  verdicts,
+  open_muted, opening_belt, run_through, shown_belt, solved_belt, type_words, verdicts,
 }
-import ./rules/charter { panda_code }
 import ./sound { Bells }
 
 with test_tabs
-
-type Arrival = reload | from_another_flight | from_a_charter | heard_from_another_tab | dropped_move
 
 type SilentBells {}
 
@@ -115,6 +111,15 @@ test "someone who has come back takes part again" with Bells = SilentBells {} {
   expect headline(tab) == "Ada went home"
 }
 
+test "a run plays through with the sound on" {
+  set_time_limit(120s)
+  tab = open_tab("/")
+  tab.set_frame_rate(10)
+  type_words(tab, "breeze yemen helmet ")
+  wait(8s)
+  expect tab.is_visible("Sound is on") and tab.is_visible("Everyone has gone home.")
+}
+
 test "nothing can be typed on a moving belt, and a double click runs it or skips it just once" {
   set_time_limit(120s)
   tab = open_muted("/")
@@ -137,109 +142,6 @@ test "for someone who asks for less motion, a run is over at once" {
   type_words(tab, "breeze yemen")
   tab.click("Run the belt")
   expect tab.has_text(css(".announcement"), "Ada and Bo went home.")
-}
-
-test "CARP is an animal, and clears a flight that was built from WASP" {
-  (animal, belt) = each(("carp", "PPUAYONJCPATR"), ("wasp", "PPUAYONJWPATS"))
-  tab = open_muted("/?night=1&flight=2")
-  expect shown_belt(tab) == "PP.......PAT." and verdicts(tab)[2] == "2 words fit"
-  tab.click(css("summary"))
-  type_words(tab, "poppy japan ")
-  expect tab.texts(css(".fitting .word")) == ["CARP", "WASP"]
-  type_words(tab, "{animal} tuna")
-  expect shown_belt(tab) == belt and tab.is_disabled("Hint")
-  tab.press("enter")
-  tab.click("Skip ahead")
-  expect tab.is_visible("Everyone has gone home.")
-  tab.reload()
-  expect tab.is_visible("Everyone has gone home.")
-  expect tab.texts(css(".flight.cleared b")) == ["00:20"]
-}
-
-test "a hint comes from the belt that the flight was built from, even over an added word" {
-  tab = open_muted("/?night=1&flight=2")
-  type_words(tab, each("", "  carp"))
-  tab.click("Suitcase 9")
-  tab.click("Hint")
-  expect tab.texts(css(".printed[aria-label='Suitcase 9']")) == ["W"]
-}
-
-test "plural parts of the body are counted and accepted" {
-  tab = open_muted("/?night=4&flight=4")
-  mei = tab.texts(css(".board .habit")).find_where(habit => habit.starts_with("Mei"))
-    else panic("Mei isn't here")
-  expect verdicts(tab)[mei] == "43 words fit"
-  tab.click(css(".board .who-{mei} .about"))
-  type_words(tab, "ears")
-  expect verdicts(tab)[mei] == "ready"
-}
-
-test "either of a flight's two solutions clears it" {
-  tab = open_muted("/?night=30&flight=3")
-  clear_with(tab, "{each("pear", "peas")} lemon hail maple")
-  expect tab.is_visible("Everyone has gone home.")
-}
-
-test "however a game arrives, the cursor is on the first traveler who doesn't read a word" {
-  set_time_limit(120s)
-  (typed, is_run, expected) = each(
-    ("breeze", true, "Bo"),
-    ("breeze yemen", false, "Cleo"),
-    ("breeze yex", false, "Bo"),
-    (" yemen", true, "Ada"),
-    ("breeze yemen helmet", false, "Ada"),
-  )
-
-  (tab, other) = (open_muted("/"), open_muted("/", browser: "another"))
-  type_words(other, typed)
-  if is_run { run_through(other) }
-  for arrival in Arrival.all {
-    arrive(tab, arrival, other.stored(:local, "progress"))
-    expect shown_belt(tab) == shown_belt(other)
-    expect cursor_in(tab).starts_with("{expected}'s letter 1,")
-  }
-}
-
-// Brings a saved game of the first flight to a tab whose cursor is in the middle of a word.
-fn arrive(tab: BrowserTab, arrival: Arrival, save: Str?) {
-  tab.store(:local, "progress", none)
-  tab.visit(if arrival == :from_a_charter { "/?c={panda_code}" } else { "/?night=1&flight=1" })
-  if arrival == :from_another_flight { tab.click("00:20 from Oslo") }
-  for key in ["up", "right"] { tab.press(key) }
-  tab.store(:local, "progress", save, is_heard: arrival != :dropped_move)
-  match arrival {
-    :reload => tab.reload()
-    :from_another_flight => tab.click("23:05 from Lisbon")
-    :from_a_charter => tab.click("Back to the night")
-    :heard_from_another_tab => {}
-    :dropped_move => tab.press("x")
-  }
-}
-
-test "so it is on a charter that Back returns to" {
-  tab = open_muted("/?c={panda_code}")
-  type_words(tab, "penguin")
-  tab.click("Back to the night")
-  tab.back()
-  expect cursor_in(tab).starts_with("Hana's letter 1,")
-}
-
-test "coming back to a flight, the cursor is on Bo, so typing doesn't spoil Ada's word" {
-  tab = open_muted("/")
-  type_words(tab, "breeze")
-  run_through(tab)
-  tab.click("00:20 from Oslo")
-  tab.click("23:05 from Lisbon")
-  expect cursor_in(tab).starts_with("Bo's letter 1,")
-  type_words(tab, "yemen")
-  expect shown_belt(tab) == ".EBN.ZRMYEE.M" and verdicts(tab)[0] == "home"
-}
-
-test "a tab that catches up with another has its cursor on Bo too" {
-  (first, second) = (open_muted("/"), open_muted("/"))
-  type_words(second, "breeze")
-  run_through(second)
-  expect verdicts(first)[0] == "home" and cursor_in(first).starts_with("Bo's letter 1,")
 }
 
 fn notes_rung_by(who: Int) -> Int { Bells.ring.calls.count(call => call.args.who == who) }

@@ -17,7 +17,7 @@ test "on a phone, Next flight, Play it again and Start night 2 each show the who
   expect phone.address() == "/?night=2&flight=1"
 }
 
-test "so does a charter that's played again" {
+test "on a phone, a charter that's played again shows the whole belt" {
   set_time_limit(120s)
   phone = open_on_phone("/?c={panda_code}")
   clear_by_hints(phone)
@@ -44,7 +44,7 @@ test "whatever button opens a flight, cleared or not, it shows from the top" {
   }
 }
 
-test "and so does a charter that's opened from its draft, cleared or not" {
+test "a charter that's opened from its draft shows from the top, cleared or not" {
   set_time_limit(120s)
   phone = open_on_phone("/?make")
   store_draft(phone, panda_draft([1, 9]))

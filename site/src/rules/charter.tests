@@ -23,7 +23,7 @@ test "a link that's cut short anywhere, or runs on, is damaged" {
   for extra in ["0", "00", " ", "122300"] { expect open_charter(panda_code + extra) is none }
 }
 
-test "so is one that fails any of the first four checks, but not the fifth" {
+test "a link is damaged if it fails any of the first four checks, but not the fifth" {
   expect open_charter(code_of(panda_draft([]))) is not none
   for failing in [
     draft_of([bird, plant], "PNIEDNNAPGSAU"),
@@ -35,7 +35,7 @@ test "so is one that fails any of the first four checks, but not the fifth" {
   }
 }
 
-test "so is one whose travelers share a mark, are out of order or are too many" {
+test "a link is damaged if its travelers share a mark, are out of order or are too many" {
   (belt, travelers) = (panda_code[2..28], panda_code[28..])
   expect open_charter("04{belt}{travelers}") is not none
   expect open_charter("05{belt}{travelers}{travelers[18..]}") is none

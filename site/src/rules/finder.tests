@@ -33,7 +33,7 @@ test "once every suitcase has a reader, any route will do" {
   expect draft.unread() == [] and listed(draft, :vehicle) == ["VAN 2 from 7"]
 }
 
-test "it agrees with ranking every placing, for any part of a flight" (
+test "Find a word agrees with ranking every placing, for any part of a flight" (
   flight: Flight,
   subject: Subject,
   seed: u32,

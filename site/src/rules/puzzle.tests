@@ -24,7 +24,7 @@ test "a belt that doesn't work isn't a puzzle" {
   expect Puzzle.of_any_words(three, broken, parse_belt("")) is none
 }
 
-test "nor is one with a misprint, or with a suitcase that nobody reads" {
+test "a belt with a misprint, or with a suitcase that nobody reads, isn't a puzzle" {
   expect Puzzle.of(three, working, parse_belt("A")) is none
   expect Puzzle.of(three[..2], working, parse_belt("")) is none
 }

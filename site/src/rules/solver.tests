@@ -28,7 +28,7 @@ test "a search that takes too many tries is turned down" {
   expect not has_one_solution(pair, parse_belt("C"), 2)
 }
 
-test "it agrees with trying every pair of words" (
+test "the solver agrees with trying every pair of words" (
   first: Traveler,
   second: Traveler,
   pick: u8,
@@ -49,7 +49,7 @@ test "it agrees with trying every pair of words" (
   expect has_one_solution([first, second], belt, 100_000) == is_unique
 }
 
-test "it agrees with brute force for each size of flight, whichever letters are hidden" (
+test "the solver agrees with brute force for each size of flight, whatever is hidden" (
   night: Night,
   seed: u32,
 ) {

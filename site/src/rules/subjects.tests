@@ -17,7 +17,7 @@ test "birds and sea creatures are animals, but not the other way round" {
   expect not Subject.bird.words().has("CAT")
 }
 
-test "these words are accepted, though no puzzle is built or judged by them" {
+test "the added words are accepted, though no puzzle is built or judged by them" {
   (subject, added) = each(
     (Subject.animal, "CARP PIKE GUPPY MINNOW"),
     (Subject.body_part, "ARMS EARS EYES HIPS LEGS LIPS RIBS TOES HANDS KNEES LUNGS"),

@@ -1,5 +1,5 @@
 import random
-import test_tabs { BrowserTab, css, open_tab, wait }
+import test_tabs { BrowserTab, css, open_tab }
 import ../helpers { opening_belt, shown_belt, shown_readings, solved_belt, type_words }
 
 with test_tabs
@@ -118,15 +118,6 @@ test "hints alone can finish the belt" {
   for _ in 0..7 { tab.click("Hint") }
   expect shown_belt(tab) == solved_belt and tab.is_disabled("Hint")
   expect tab.count(css(".suitcase.printed")) == 13 and tab.is_disabled("Clear the belt")
-}
-
-test "a run plays through with the sound on" {
-  set_time_limit(120s)
-  tab = open_tab("/")
-  tab.set_frame_rate(10)
-  type_words(tab, "breeze yemen helmet ")
-  wait(8s)
-  expect tab.is_visible("Sound is on") and tab.is_visible("Everyone has gone home.")
 }
 
 test "the sound stays off once it's turned off" {

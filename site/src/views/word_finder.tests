@@ -5,7 +5,7 @@ import ../rules/travelers { Traveler }
 
 with test_tabs
 
-test "a click adds the traveler and writes the word, as one step" {
+test "a click in Find a word adds the traveler and writes the word, as one step" {
   tab = open_with_draft(draft_of([bird], "P.IE.NN..G..U"))
   tab.click("Find a word")
   tab.type("Subject", "a tree or flower")
@@ -26,14 +26,14 @@ test "a click adds the traveler and writes the word, as one step" {
   expect shown_readings(tab) == ["PENGUIN", "ASPEN"]
 }
 
-test "it says when there's none" {
+test "Find a word says when there's none" {
   tab = open_with_draft(draft_of([bird, plant, weather], "PNIE.NNA.GS.U"))
   tab.click("Find a word")
   tab.type("Subject", "a fruit or vegetable")
   expect tab.is_visible("There's none for a fruit or vegetable. Try another subject.")
 }
 
-test "it offers no eighth traveler" {
+test "Find a word offers no eighth traveler" {
   tab = open_with_draft(draft_of(List.filled_by(7, start => Traveler { ..weather, start }), ""))
   tab.click("Find a word")
   expect tab.is_visible("There's none, since a flight has seven travelers at most.")
