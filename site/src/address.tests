@@ -27,6 +27,18 @@ test "an address that names no flight opens the first" {
   expect shown_belt(tab) == opening_belt and tab.is_disabled("Previous night")
 }
 
+test "a charter outranks the draft in an address, and its flight is the one to go back to" {
+  tab = open_muted("/?make&night=2&flight=3")
+  expect tab.is_visible("Add a traveler and type their word, or find a word to start from.")
+  tab.click("Back to the night")
+  expect tab.address() == "/?night=2&flight=3" and shown_belt(tab) == "..S...LR....."
+
+  tab.visit("/?c={panda_code}&make&night=2&flight=3")
+  expect tab.is_visible("Charter") and shown_belt(tab) == "P.......P...."
+  tab.click("Back to the night")
+  expect tab.address() == "/?night=2&flight=3" and shown_belt(tab) == "..S...LR....."
+}
+
 test "a link opens as an unplayed charter, which stays cleared and marks no nightly flight" {
   tab = open_muted("/?night=1&flight=2")
   type_words(tab, "poppy")

@@ -7,7 +7,7 @@ import ./helpers {
 }
 import ./keys
 import ./rules/charter { panda_code }
-import ./rules/draft { panda_draft }
+import ./rules/draft { bird, draft_of, panda_draft }
 
 with test_tabs
 
@@ -292,6 +292,19 @@ test "a dialog that's closed gives the focus back to the button that was clicked
     tab.press("enter")
     expect tab.is_focused(opener) and tab.count(css("dialog")) == 0
   }
+}
+
+test "a dialog that changes the draft gives Enter back to the belt" {
+  tab = open_with_draft(draft_of([bird], "P.IE.NN..G..U"))
+  (opener, finisher) = each(
+    ("Find a word", css(".placings button:first-child")),
+    ("Add a traveler", "Add"),
+    ("Change Ada", "Change"),
+  )
+
+  tab.click(opener)
+  tab.click(finisher)
+  expect tab.count(css("dialog")) == 0 and tab.is_focused(css("#terminal"))
 }
 
 fn Gesture.make(self, tab: BrowserTab, target: Str) {

@@ -1,5 +1,6 @@
 import test_tabs { wait }
-import ./helpers { add_traveler, open_muted, type_words, verdicts }
+import ./helpers { add_traveler, cursor_in, open_muted, shown_belt, type_words, verdicts }
+import ./rules/charter { panda_code }
 
 with test_tabs
 
@@ -23,4 +24,30 @@ test "leaving for the draft stops a run, and making changes nothing else in the 
   type_words(tab, "penguin ")
   wait(8s)
   expect tab.stored(:local, "progress")?.starts_with(before[..before.size - 1]) == true
+}
+
+test "a nightly flight and the draft each keep their own letters, cursor and Undo" {
+  tab = open_muted("/")
+  type_words(tab, "breeze")
+  tab.click("Make a flight")
+  expect tab.is_disabled("Undo")
+  add_traveler(tab, "a bird, every 3rd, 1, 7")
+  type_words(tab, "penguin")
+  tab.click("Back to the night")
+  expect cursor_in(tab).starts_with("Ada's letter 6,")
+  tab.press("ctrl+z")
+  expect shown_belt(tab) == ".EB...RMYEE.."
+  tab.click("Make a flight")
+  expect shown_belt(tab) == "P.IE.NN..G..U"
+  tab.press("ctrl+z")
+  expect shown_belt(tab) == "P.IE..N..G..U"
+}
+
+test "a charter that's left for the draft comes back with its letters, but not its Undo" {
+  tab = open_muted("/?c={panda_code}")
+  type_words(tab, "penguin")
+  expect tab.is_enabled("Undo")
+  tab.click("Make a flight")
+  tab.back()
+  expect shown_belt(tab) == "P.IE.NN.PG..U" and tab.is_disabled("Undo")
 }

@@ -41,3 +41,14 @@ test "digits and the browser's shortcuts type nothing" {
   for key in ["7", "ctrl+c", "alt+d", "meta+l"] { tab.press(key) }
   expect shown_belt(tab) == opening_belt
 }
+
+test "a click on a figure picks their word, and Ctrl+Z and Ctrl+Shift+Z undo and redo a letter" {
+  tab = open_tab("/")
+  tab.click(css(".figure.who-2 .person"))
+  type_words(tab, "helmet")
+  expect shown_belt(tab) == "TEB.L.RMYEEH."
+  tab.press("ctrl+z")
+  expect shown_belt(tab) == ".EB.L.RMYEEH."
+  tab.press("ctrl+shift+z")
+  expect shown_belt(tab) == "TEB.L.RMYEEH."
+}

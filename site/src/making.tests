@@ -1,7 +1,7 @@
 import test_tabs { BrowserTab, css }
 import ./helpers {
-  add_traveler, describe_traveler, open_muted, open_with_draft, print_or_unprint, shown_belt,
-  shown_readings, type_words, verdicts,
+  add_traveler, cursor_in, describe_traveler, open_muted, open_with_draft, print_or_unprint,
+  shown_belt, shown_readings, type_words, verdicts,
 }
 import ./rules/draft { panda_draft }
 
@@ -60,6 +60,33 @@ test "a letter that's left without a reader can be printed, changed and erased" 
   expect tab.texts(css(".suitcase.printed")) == ["X"]
   tab.press("backspace")
   expect shown_belt(tab) == "PNIE.NNAPGSAU" and tab.is_disabled("Print 5")
+}
+
+test "a suitcase that nobody reads has no Peek, and Enter leaves it for the first word" {
+  tab = open_with_draft(panda_draft([]))
+  tab.click("Suitcase 5")
+  expect tab.is_visible("Peek at Ivo's word list")
+  tab.click("Remove Ivo")
+  tab.click("Suitcase 5")
+  expect tab.is_visible("Nobody reads suitcase 5 yet.") and tab.count(css("summary")) == 0
+  before = tab.screen()
+  tab.press("right")
+  expect tab.screen() == before
+  for _ in 0..2 {
+    tab.press("enter")
+    expect cursor_in(tab).starts_with("Ada's letter 1,")
+  }
+}
+
+test "the cursor stays with its traveler when Undo and Redo take away and bring back another" {
+  tab = open_with_draft(panda_draft([]))
+  add_traveler(tab, "a job, every 2nd, 2, 3")
+  tab.click(css(".board .who-4 .cell:nth-child(2)"))
+  for (key, has_bo) in [("ctrl+z", false), ("ctrl+shift+z", true)] {
+    tab.press(key)
+    expect tab.is_visible("Bo · every 2nd from 2") == has_bo
+    expect cursor_in(tab).starts_with("Kofi's letter 2,")
+  }
 }
 
 test "Peek groups the words as in play, and a word or a key goes over a printed letter" {

@@ -1,7 +1,8 @@
 // Tabs that share a game or the draft, and what becomes of a move in one that's behind.
 import test_tabs { css, wait }
 import ../helpers {
-  add_traveler, open_muted, open_with_draft, shown_belt, shown_readings, type_words, verdicts,
+  add_traveler, cursor_in, open_muted, open_with_draft, shown_belt, shown_readings, type_words,
+  verdicts,
 }
 import ../rules/charter { panda_code }
 import ../rules/draft { panda_draft }
@@ -21,6 +22,31 @@ test "tabs on one flight share its letters, and don't disturb a tab on another" 
   type_words(elsewhere, " japan")
   first.reload()
   expect shown_readings(first)[0] == "BREEZE"
+}
+
+test "another tab's move stops a run, and nobody goes home, then or later" {
+  (first, second) = (open_muted("/"), open_muted("/"))
+  type_words(first, "breeze")
+  first.click("Run the belt")
+  wait(1s)
+  type_words(second, "yemen")
+  for pause in [0s, 8s] {
+    wait(pause)
+    expect first.is_visible("Run the belt") and shown_belt(first) == ".EBN.ZRMYEE.M"
+    expect verdicts(first) == ["ready", "ready", "1 word fits"]
+    expect cursor_in(first).starts_with("Cleo's letter 1,")
+  }
+}
+
+test "a hidden tab follows another's move, so the run that it had begun can't erase it" {
+  (first, second) = (open_muted("/"), open_muted("/"))
+  type_words(first, "breeze")
+  first.click("Run the belt")
+  first.hide()
+  type_words(second, "yemen")
+  first.show()
+  wait(8s)
+  for tab in [first, second] { expect verdicts(tab) == ["ready", "ready", "1 word fits"] }
 }
 
 test "a run that ends before a tab hears of another's save doesn't erase it" {

@@ -1,5 +1,5 @@
 import test_tabs { css, wait }
-import ../helpers { open_muted, opening_belt, shown_belt, type_words }
+import ../helpers { open_muted, opening_belt, run_through, shown_belt, type_words }
 
 with test_tabs
 
@@ -22,4 +22,14 @@ test "playing again starts with no letters and no hints" {
   wait(8s)
   tab.click("Play it again")
   expect shown_belt(tab) == opening_belt and tab.count(css(".gone")) == 0
+}
+
+test "the year's last flight has no next night, and leads round to night 1" {
+  tab = open_muted("/?night=365&flight=6")
+  expect tab.is_disabled("Next night")
+  while tab.is_enabled("Hint") { tab.click("Hint") }
+  run_through(tab)
+  expect tab.is_visible("Start night 1")
+  tab.press("enter")
+  expect tab.address() == "/?night=1&flight=1" and shown_belt(tab) == opening_belt
 }

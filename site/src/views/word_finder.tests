@@ -1,5 +1,5 @@
 import test_tabs { css }
-import ../helpers { open_with_draft, shown_belt, shown_readings }
+import ../helpers { open_muted, open_with_draft, shown_belt, shown_readings }
 import ../rules/draft { bird, draft_of, plant, weather }
 import ../rules/travelers { Traveler }
 
@@ -38,4 +38,16 @@ test "Find a word offers no eighth traveler" {
   tab.click("Find a word")
   expect tab.is_visible("There's none, since a flight has seven travelers at most.")
   expect tab.count(css(".placings button")) == 0
+}
+
+test "Find a word keeps its subject after its word is undone" {
+  tab = open_muted("/?make")
+  tab.click("Find a word")
+  tab.type("Subject", "a bird")
+  tab.click(css(".placings button:first-child"))
+  expect shown_readings(tab) == ["AUK"]
+  tab.press("ctrl+z")
+  expect shown_readings(tab) == []
+  tab.click("Find a word")
+  expect tab.value("Subject") == "bird"
 }
