@@ -37,10 +37,12 @@ claim never uses play.start_over except [Farewell]
 
 // Only the draft's own moves save it, and none of them saves a game.
 claim never uses progress.save_draft except [making.advance]
-claim never uses progress.save except [play.advance, play.start_over]
+claim never uses progress.save_game except [play.advance, play.start_over]
 
-// Both of those need a change to save, and nothing else is stored but the sound's setting.
-claim never uses Storage.set except [progress.save, progress.save_draft, sound.toggle]
+// Both of those go through the one write, which needs a change. Nothing else is stored but the
+// sound's setting.
+claim never uses progress.write except [progress.save_game, progress.save_draft]
+claim never uses Storage.set except [progress.write, sound.toggle]
 
 with sound.Bells = sound.BrowserBells {}
 

@@ -1,7 +1,7 @@
 // The belt that's on the screen, as the keys and the views see it. It's the draft's or the game's.
 import ./address
-import ./play  // This comes before making, so that the save is read before a game needs it.
 import ./making
+import ./play
 import ./rules/belt { Letter, Place }
 import ./rules/crosses { Crosses }
 import ./rules/cursor { Cursor }

@@ -29,7 +29,7 @@ pub live place: Place? = match @spot {
 // Keys work on this, since a maker can change a printed letter.
 live unprinted = Scene(@draft.travelers, @draft.letters, blank_belt)
 
-task follow_other_tab {
+task catch_up {
   restart on progress.saved_draft()
 
   theirs = progress.saved_draft()
@@ -143,9 +143,8 @@ fn take_step(take next: Draft) -> ignorable Bool {
 
 // Saves a change, and then shows it. Returns false if another tab got there first, as in play.
 fn advance(take next: Draft) -> Bool {
-  if next == @draft { return progress.is_latest_draft(next) }
   if not progress.save_draft(@draft, next) { return false }
-  show(next)
+  if next != @draft { show(next) }
   true
 }
 

@@ -64,6 +64,13 @@ task follow_address {
   }
 }
 
+task catch_up {
+  restart on progress.saved_game(@trip)
+
+  theirs = progress.resume(@trip, @game.puzzle)
+  if theirs != @game { begin(theirs) }
+}
+
 pub fn open(chosen: Flight) {
   board(chosen, none)
   router.replace(address.of_flight(chosen))
@@ -84,18 +91,13 @@ fn saved_game() -> Game {
 
 pub fn start_over() {
   fresh = Game(@game.puzzle)
-  if not save(fresh) { return }
+  if not progress.save_game(@trip, @game, fresh) { return }
   @crosses = Crosses()
   begin(fresh)
   show_from_top()
 }
 
 fn show_from_top() { Window.scroll("html", 0, 0) }
-
-pub fn follow_other_tab() {
-  theirs = progress.resume(@trip, @game.puzzle)
-  if theirs != @game { begin(theirs) }
-}
 
 fn begin(take fresh: Game) {
   stop_run()
@@ -131,13 +133,13 @@ pub fn write_word(word: Str) {
 
 // Neither of these is a move, so neither changes a letter or the save.
 pub fn cross_off(word: Str) {
-  claim Game.reletter never called and progress.save never called
+  claim Game.reletter never called and progress.save_game never called
 
   if @can_edit { @crosses.cross_off(@cursor.who, word) }
 }
 
 pub fn bring_back(word: Str) {
-  claim Game.reletter never called and progress.save never called
+  claim Game.reletter never called and progress.save_game never called
 
   if @can_edit { @crosses.bring_back(@cursor.who, word) }
 }
@@ -177,18 +179,13 @@ fn set_letters(letters: Belt) -> ignorable Bool {
 }
 
 // Saves a move, and then shows it. If another tab got there first, the move was made on a game that
-// has gone, so this shows that tab's game instead, and returns false.
+// has gone, so this returns false, and `catch_up` shows that tab's game instead.
 fn advance(take next: Game, other_news: News) -> ignorable Bool {
-  if not save(next) { return false }
+  if not progress.save_game(@trip, @game, next) { return false }
   returned = @game.gone_home().filter(who => not next.is_home[who])
   @news = if returned.is_empty() { other_news } else { :came_back(returned) }
   @game = next
   true
-}
-
-// What changes nothing isn't saved, but a tab that's behind still catches up at it.
-fn save(next: Game) -> Bool {
-  if next == @game { progress.is_up_to_date(@trip) } else { progress.save(@trip, @game, next) }
 }
 
 pub action run_belt() {

@@ -4,6 +4,7 @@ import ./belt { all_places, parse_belt }
 import ./charter { open_charter }
 import ./draft { Draft }
 import ./flights { Flight, flight_at }
+import ./game { Game }
 import ./puzzle { Puzzle }
 import ./saved { CharterKey, SavedGame, Trip }
 
@@ -25,6 +26,8 @@ pub fn Progress.game_of(self, trip: Trip) -> SavedGame {
   }
 }
 
+pub fn Progress.draft_or_empty(self) -> Draft { @draft else Draft() }
+
 pub fn Progress.record(edit self, trip: Trip, game: SavedGame, is_won: Bool) {
   claim every other: Trip {
     @game_of(other) == if other == trip { game } else { (old self).game_of(other) }
@@ -42,6 +45,34 @@ pub fn Progress.record(edit self, trip: Trip, game: SavedGame, is_won: Bool) {
       if is_won and not @cleared.has(flight.index()) { @cleared.push(flight.index()) }
     }
     :charter(key) => @charters[key] = game
+  }
+}
+
+// What a move does to a game or to the draft. `before` is what the tab had on its screen.
+pub type Change = game(trip: Trip, before: Game, after: Game) | draft(before: Draft, after: Draft)
+
+pub fn Change.is_idle(self) -> Bool {
+  match self {
+    :game(_, before, after) => after == before
+    :draft(before, after) => after == before
+  }
+}
+
+// One game or the draft, as it's saved.
+pub type Entry = game(SavedGame) | draft(Draft)
+
+// The entry that a change would replace.
+pub fn Progress.entry_for(self, change: Change) -> Entry {
+  match change {
+    :game(trip, _, _) => :game(@game_of(trip))
+    :draft(_, _) => :draft(@draft_or_empty())
+  }
+}
+
+pub fn Progress.apply(edit self, change: Change) {
+  match change {
+    :game(trip, _, after) => @record(trip, SavedGame.of(after), after.is_won())
+    :draft(_, after) => @draft = after
   }
 }
 
