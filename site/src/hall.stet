@@ -1,6 +1,7 @@
 // The belt that's on the screen, as the keys and the views see it. It's the draft's or the game's.
 import ./address
 import ./making
+import ./motion
 import ./play
 import ./rules/belt { Letter, Place }
 import ./rules/crosses { Crosses }
@@ -25,6 +26,17 @@ pub live place: Place? = if @is_making {
 
 pub live is_ready = not @is_making and play.game.is_ready()
 pub live is_won = not @is_making and play.game.is_won()
+
+// The draft's belt never runs.
+pub live moved = if @is_making { none } else { motion.moved }
+pub live step = if @is_making { none } else { motion.step }
+pub live is_running = @moved is not none
+
+// The first traveler to whom the running belt has just brought this suitcase.
+pub fn watcher_of(suitcase: Place) -> Int? {
+  if not @is_running { return none }
+  play.game.puzzle.everyone().first_where(who => play.watched_by(who) == suitcase)
+}
 
 pub fn is_home(who: Int) -> Bool { not @is_making and play.game.is_home[who] }
 

@@ -2,6 +2,7 @@
 import router
 import extra/undo { History }
 import ./address
+import ./motion
 import ./progress
 import ./rules/belt { Belt, Letter, Place, blank_belt }
 import ./rules/charter { Charter }
@@ -12,12 +13,9 @@ import ./rules/game { Game }
 import ./rules/retracing { Direction, retrace }
 import ./rules/running
 import ./rules/saved { CharterKey, Trip }
-import ./sound
 
 // What has just happened that the player should be told about.
 pub type News = nothing | ran(left: List<Int>) | hinted(Place) | came_back(List<Int>)
-
-const milliseconds_a_step = 260.0
 
 // While a charter or the draft is open, `flight` is the nightly one to go back to.
 pub var flight = address.flight() else progress.latest_flight() else first_flight
@@ -36,13 +34,8 @@ var history = History<Belt>.new()
 // These last until the player leaves the flight or plays it again, whatever other tabs do to it.
 pub var crosses = Crosses()
 
-// How many places the belt has moved, while it's running.
-pub var moved: F64? = none
-
 pub live scene = @game.scene()
-pub live step = @moved?.floor().to_int()
-pub live is_running = @moved is not none
-pub live can_edit = not @is_running and not @game.is_won()
+pub live can_edit = not motion.is_running and not @game.is_won()
 pub live can_undo = retrace(@history, @game, :back) is not none
 pub live can_redo = retrace(@history, @game, :forward) is not none
 pub live traveler = @cursor.traveler(@scene)
@@ -192,7 +185,10 @@ pub action run_belt() {
   skip if running
 
   if @game.is_won() { return }
-  if not Window.matches_media("(prefers-reduced-motion: reduce)") { await move_belt() }
+  if not Window.matches_media("(prefers-reduced-motion: reduce)") {
+    await motion.turn(running.steps_in_run(@game.puzzle.travelers))
+  }
+
   finish_run()
 }
 
@@ -203,38 +199,14 @@ pub fn skip_run() {
 
 fn stop_run() {
   run_belt.stop()
-  @moved = none
-}
-
-fn move_belt() {
-  total = F64(running.steps_in_run(@game.puzzle.travelers))
-  @moved = 0.0
-  Window.scroll_into_view("carousel")
-  var places = 0.0
-  var last_frame = await Window.next_frame()
-  while places < total {
-    @moved = places
-    now = await Window.next_frame()
-
-    // A hidden tab gets no frames, and the run should still be there when the player comes back.
-    places += min(now - last_frame, 100.0) / milliseconds_a_step
-    last_frame = now
-  }
-}
-
-task ring_notes {
-  restart on @step
-
-  for who in @game.puzzle.everyone() {
-    if watched_by(who) is not none { sound.ring_for(who) }
-  }
+  motion.reset()
 }
 
 // The suitcase that the running belt has just brought to a traveler, if they notice it.
-pub fn watched_by(who: Int) -> Place? { @game.watched_by(who, try @step) }
+pub fn watched_by(who: Int) -> Place? { @game.watched_by(who, try motion.step) }
 
 fn finish_run() {
-  @moved = none
+  motion.reset()
   var next = copy @game
   next.send_home()
   left = next.gone_home().filter(who => not @game.is_home[who])

@@ -2,6 +2,8 @@
 // against four.
 import browser
 import storage
+import ./motion
+import ./play
 
 // These are in hertz, and come from a pentatonic scale so that any of them sound well together.
 const notes: List<F64> = [261.63, 392.0, 659.25, 440.0, 587.33, 329.63, 783.99]
@@ -14,8 +16,12 @@ var audio: AudioContext? = none
 
 pub fn toggle() { @setting.set(not @is_on) }
 
-pub fn ring_for(who: Int) {
-  if @is_on { Bells.ring(who) }
+task ring_notes {
+  restart on motion.step
+
+  for who in play.game.puzzle.everyone() {
+    if @is_on and play.watched_by(who) is not none { Bells.ring(who) }
+  }
 }
 
 // This is a port so that a test can listen.

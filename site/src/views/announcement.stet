@@ -1,12 +1,13 @@
 // One or two sentences on how things stand. Screen readers hear each new one.
 import icons { Icon }
 import ../hall
+import ../motion
 import ../play
 import ./wording
 
 live message: Text = if hall.is_making {
   about_selected()
-} else if play.is_running {
+} else if motion.is_running {
   "The belt is running. Everyone counts the suitcases that pass their mark."
 } else if play.game.is_won() {
   "Everyone has gone home."

@@ -1,6 +1,5 @@
 // The baggage hall from above: the belt, the island inside it and the travelers round it.
 import ../hall
-import ../play
 import ../rules/belt { all_places, place_count }
 import ./figure { WaitingTraveler }
 import ./island { Island }
@@ -21,7 +20,7 @@ pub view Carousel() {
     <circle class="shadow" cy="10" r="288"/>
     <circle class="rim" r="281"/>
     <circle class="rubber" r="274"/>
-    <g class="slats" transform="rotate({ring.degrees(-(play.moved else 0.0)).to_fixed(2)})">
+    <g class="slats" transform="rotate({ring.degrees(-(hall.moved else 0.0)).to_fixed(2)})">
       for slat in 0..place_count * slats_per_place {
         <path
           d="M 0 -170 Q -16 -222 0 -274"

@@ -1,5 +1,6 @@
 import icons { Icon }
 import ../hall
+import ../motion
 import ../play
 import ../sound
 
@@ -23,10 +24,10 @@ pub view Controls() {
     // This is one button, and not two, so that it keeps the focus through a run.
     <button
       class="run"
-      class.primary={play.game.is_ready() and not play.is_running}
+      class.primary={play.game.is_ready() and not motion.is_running}
       on.click={if is_first_click(event) { run_or_skip() }}
     >
-      if play.is_running {
+      if motion.is_running {
         <Icon name={icons.skip_forward}/>"Skip ahead"
       } else {
         <Icon name={icons.play}/>"Run the belt"
@@ -51,7 +52,7 @@ pub view Tool(label: Str, icon: icons.Drawing, is_useful: Bool, on.use) {
 pub fn is_first_click(event: PointerEvent) -> Bool { event.click_count <= 1 }
 
 fn run_or_skip() {
-  if play.is_running { play.skip_run() } else { play.run_belt() }
+  if motion.is_running { play.skip_run() } else { play.run_belt() }
 }
 
 pub view SoundButton() {

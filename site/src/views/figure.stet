@@ -1,6 +1,5 @@
 // A traveler who stands at their starting place, with a speech bubble.
 import ../hall
-import ../play
 import ../rules/belt { spell }
 import ../rules/running
 import ../rules/travelers { Mood, Traveler }
@@ -14,12 +13,12 @@ pub view WaitingTraveler(who: Int, traveler: Traveler) {
 
   // While the belt runs, a traveler makes up their mind only once their last suitcase has gone by.
   live is_counting =
-    not hall.is_home(who) and play.step is some(step) and step <= running.last_step(traveler)
+    not hall.is_home(who) and hall.step is some(step) and step <= running.last_step(traveler)
   live mood = if @is_counting { Mood.waiting } else { traveler.mood(hall.scene.letters) }
-  live has_left = hall.is_home(who) or (play.is_running and @mood == :satisfied)
+  live has_left = hall.is_home(who) or (hall.is_running and @mood == :satisfied)
   live says: Text = match @mood {
     :waiting if @is_counting =>
-      spell(running.noticed(traveler, hall.scene.letters, play.step else 0))
+      spell(running.noticed(traveler, hall.scene.letters, hall.step else 0))
     :waiting => "{traveler.subject.label}?"
     :stuck => "stuck!"
     :satisfied => spell(traveler.reading(hall.scene.letters))

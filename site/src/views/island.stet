@@ -1,6 +1,5 @@
 // The middle of the carousel, which numbers the places and draws each traveler's hops among them.
 import ../hall
-import ../play
 import ../rules/belt { Place, all_places }
 import ../rules/travelers { Interval }
 import ./ring
@@ -44,7 +43,7 @@ pub view Island() {
 // A run lights each hop at the step where it ends, unless its traveler is at home. A won game
 // leaves them all lit.
 fn is_lit(who: Int, ending_step: Int) -> Bool {
-  match play.step {
+  match hall.step {
     some(step) => ending_step <= step and not hall.is_home(who)
     none => hall.cursor?.who == who or hall.is_won
   }

@@ -1,5 +1,4 @@
 import ../hall
-import ../play
 import ../rules/belt { Place }
 import ./ring
 import ./wording
@@ -9,8 +8,8 @@ const belt_radius = 221.0
 pub view Suitcase(place: Place) {
   live letter = hall.scene.letters[place]
   live is_printed = hall.scene.printed[place] is not none
-  live watcher = play.game.puzzle.everyone().first_where(who => play.watched_by(who) == place)
-  live angle = ring.degrees(F64(place) - (play.moved else 0.0))
+  live watcher = hall.watcher_of(place)
+  live angle = ring.degrees(F64(place) - (hall.moved else 0.0))
 
   <g
     class="suitcase leather-{place % 5} who-{@watcher else hall.cursor?.who else 0}"
