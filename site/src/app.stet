@@ -57,7 +57,7 @@ view Page() {
   >
     <Header/>
     match address.screen {
-      :night | :charter => <Playing/>
+      :nightly(_) | :charter(_) => <Playing/>
       :draft => <Making/>
       :damaged_link => <DamagedLink/>
     }
@@ -66,7 +66,7 @@ view Page() {
 }
 
 view Playing() {
-  <main class="hall" key={play.trip}>
+  <main class="hall" key={address.trip()}>
     <Carousel/>
     <div class="desk">
       <Announcement/>
@@ -76,7 +76,7 @@ view Playing() {
       } else {
         <Controls/>
         <WordList who={play.cursor.who}/>
-        if play.trip == :nightly(first_flight) { <Basics/> }
+        if address.screen == :nightly(first_flight) { <Basics/> }
       }
       <footer class="row"><HelpButton/><SoundButton/></footer>
     </div>

@@ -4,12 +4,10 @@ import ./making
 import ./motion
 import ./play
 import ./rules/belt { Letter, Place }
-import ./rules/crosses { Crosses }
 import ./rules/cursor { Cursor }
 
-pub live is_making = address.screen == :draft
+live is_making = address.screen is :draft
 pub live scene = if @is_making { making.scene } else { play.scene }
-pub live crosses = if @is_making { Crosses() } else { play.crosses }
 pub live can_edit = @is_making or play.can_edit
 pub live cursor: Cursor? = if @is_making { making.cursor } else { play.cursor }
 
@@ -31,6 +29,19 @@ pub live is_won = not @is_making and play.game.is_won()
 pub live moved = if @is_making { none } else { motion.moved }
 pub live step = if @is_making { none } else { motion.step }
 pub live is_running = @moved is not none
+
+task board_flight {
+  restart on address.flight, address.trip()
+
+  play.board()
+}
+
+// Otherwise a run would send people home behind the draft.
+task leave_run {
+  restart on address.screen
+
+  play.stop_run()
+}
 
 // The first traveler to whom the running belt has just brought this suitcase.
 pub fn watcher_of(suitcase: Place) -> Int? {

@@ -1,61 +1,28 @@
-// The game that's on the screen, and everything that the player can do to it.
-import router
+// The game that goes with the screen, and the moves that the player can make in it.
 import extra/undo { History }
 import ./address
 import ./motion
 import ./progress
 import ./rules/belt { Belt, Letter, Place, blank_belt }
-import ./rules/charter { Charter }
-import ./rules/crosses { Crosses }
 import ./rules/cursor { Cursor }
-import ./rules/flights { Flight, first_flight }
 import ./rules/game { Game }
 import ./rules/retracing { Direction, retrace }
 import ./rules/running
-import ./rules/saved { CharterKey, Trip }
 
 // What has just happened that the player should be told about.
 pub type News = nothing | ran(left: List<Int>) | hinted(Place) | came_back(List<Int>)
 
-// While a charter or the draft is open, `flight` is the nightly one to go back to.
-pub var flight = address.flight() else progress.latest_flight() else first_flight
-pub var charter = address.charter
-
-pub live trip: Trip = match @charter {
-  some(linked) => :charter(CharterKey { code: linked.code })
-  none => :nightly(@flight)
-}
-
-pub var game = saved_game()
+var trip = address.trip()
+pub var game = progress.resume(@trip, address.puzzle())
 pub var cursor = Cursor.at_first_unsatisfied(@game.scene())
 pub var news = News.nothing
 var history = History<Belt>.new()
-
-// These last until the player leaves the flight or plays it again, whatever other tabs do to it.
-pub var crosses = Crosses()
 
 pub live scene = @game.scene()
 pub live can_edit = not motion.is_running and not @game.is_won()
 pub live can_undo = retrace(@history, @game, :back) is not none
 pub live can_redo = retrace(@history, @game, :forward) is not none
 pub live traveler = @cursor.traveler(@scene)
-
-task follow_address {
-  restart on router.url
-
-  board(address.flight() else @flight, address.charter)
-
-  // The router does this too, but a cleared flight's "Next flight" then pulls the page down.
-  if router.arrival == :pushed { show_from_top() }
-  match address.screen {
-    :night => router.replace(address.of_flight(@flight))
-    :charter => {}
-    :damaged_link | :draft => {
-      stop_run()
-      @crosses = Crosses()
-    }
-  }
-}
 
 task catch_up {
   restart on progress.saved_game(@trip)
@@ -64,33 +31,21 @@ task catch_up {
   if theirs != @game { begin(theirs) }
 }
 
-pub fn open(chosen: Flight) {
-  board(chosen, none)
-  router.replace(address.of_flight(chosen))
-  show_from_top()
+// Resumes the saved game that goes with the screen.
+pub fn board() {
+  // A puzzle is slow to build, and the page starts with its first one built.
+  puzzle = if address.trip() == @trip { copy @game.puzzle } else { address.puzzle() }
+  @trip = address.trip()
+  begin(progress.resume(@trip, puzzle))
 }
 
-fn board(nightly: Flight, linked: Charter?) {
-  if nightly == @flight and linked == @charter { return }
-  @flight = nightly
-  @charter = linked
-  @crosses = Crosses()
-  begin(saved_game())
-}
-
-fn saved_game() -> Game {
-  progress.resume(@trip, @charter?.puzzle else @flight.puzzle())
-}
-
-pub fn start_over() {
+// Returns false if another tab got there first.
+pub fn start_over() -> Bool {
   fresh = Game(@game.puzzle)
-  if not progress.save_game(@trip, @game, fresh) { return }
-  @crosses = Crosses()
+  if not progress.save_game(@trip, @game, fresh) { return false }
   begin(fresh)
-  show_from_top()
+  true
 }
-
-fn show_from_top() { Window.scroll("html", 0, 0) }
 
 fn begin(take fresh: Game) {
   stop_run()
@@ -122,19 +77,6 @@ pub fn backspace() {
 
 pub fn write_word(word: Str) {
   if @can_edit { reletter(@traveler.write(word, @game.letters)) }
-}
-
-// Neither of these is a move, so neither changes a letter or the save.
-pub fn cross_off(word: Str) {
-  claim Game.reletter never called and progress.save_game never called
-
-  if @can_edit { @crosses.cross_off(@cursor.who, word) }
-}
-
-pub fn bring_back(word: Str) {
-  claim Game.reletter never called and progress.save_game never called
-
-  if @can_edit { @crosses.bring_back(@cursor.who, word) }
 }
 
 pub fn clear() {
@@ -197,7 +139,7 @@ pub fn skip_run() {
   finish_run()
 }
 
-fn stop_run() {
+pub fn stop_run() {
   run_belt.stop()
   motion.reset()
 }

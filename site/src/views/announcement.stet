@@ -1,11 +1,12 @@
 // One or two sentences on how things stand. Screen readers hear each new one.
 import icons { Icon }
+import ../address
 import ../hall
 import ../motion
 import ../play
 import ./wording
 
-live message: Text = if hall.is_making {
+live message: Text = if address.screen is :draft {
   about_selected()
 } else if motion.is_running {
   "The belt is running. Everyone counts the suitcases that pass their mark."
@@ -18,7 +19,7 @@ live message: Text = if hall.is_making {
 }
 
 pub view Announcement() {
-  <p class="announcement" class.aside={hall.is_making}>
+  <p class="announcement" class.aside={address.screen is :draft}>
     <Icon name={icons.megaphone}/><span role="status">{@message}</span>
   </p>
 }

@@ -1,5 +1,6 @@
 // The list of travelers, with what each one reads laid out in a straight line.
 import icons { Icon }
+import ../crossing_off
 import ../hall
 import ../rules/cursor { Cursor }
 import ../rules/travelers { Traveler }
@@ -32,7 +33,7 @@ pub view TravelerCard(who: Int, traveler: Traveler) {
     </div>
     <span class="verdict">
       match @mood {
-        :waiting => <Prospects count={hall.scene.words_left(who, hall.crosses).size}/>
+        :waiting => <Prospects count={hall.scene.words_left(who, crossing_off.crosses).size}/>
         :stuck => { <Icon name={icons.circle_x}/> "stuck" }
         :satisfied if hall.is_home(who) => { <Icon name={icons.house}/> "home" }
         :satisfied => { <Icon name={icons.check}/> "ready" }

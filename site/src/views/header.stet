@@ -1,20 +1,18 @@
 // The terminal's long window, with the sign and the night's flights hung in front of it.
 import icons { Icon }
-import router
 import ../address
-import ../play
 import ../progress
 import ../rules/flights { Flight, Night, flights_of }
 import ./sky { Sky }
 
 pub view Header() {
   <header class="window">
-    <Sky hour={play.flight.number}/>
+    <Sky hour={address.flight.number}/>
     <div class="signs">
       <h1><Icon name={icons.luggage}/>"Every Third Suitcase"</h1>
       match address.screen {
-        :night => <Tonight/>
-        :charter => <Away title="Charter"/>
+        :nightly(_) => <Tonight/>
+        :charter(_) => <Away title="Charter"/>
         :draft => <Away title="Your draft"/>
         :damaged_link => {}
       }
@@ -27,17 +25,17 @@ view Tonight() {
     <NightButton
       label="Previous night"
       icon={icons.chevron_left}
-      night={Night.of(play.flight.night - 1)}
+      night={Night.of(address.flight.night - 1)}
     />
-    <span>"Night {play.flight.night}"</span>
+    <span>"Night {address.flight.night}"</span>
     <NightButton
       label="Next night"
       icon={icons.chevron_right}
-      night={Night.of(play.flight.night + 1)}
+      night={Night.of(address.flight.night + 1)}
     />
   </div>
   <nav aria-label="Tonight's flights">
-    for flight in flights_of(play.flight.night) key flight.number {
+    for flight in flights_of(address.flight.night) key flight.number {
       <FlightButton flight={flight}/>
     }
     <button class="make plain" on.click={address.open_draft()}>"Make a flight"</button>
@@ -48,7 +46,7 @@ view Away(title: Str) {
   <h2 class="nights">{title}</h2>
   <nav aria-label="Other flights">
     <BackToTheNight/>
-    if address.screen == :charter {
+    if address.screen is :charter(_) {
       <button class="way" on.click={address.open_draft()}>
         <Icon name={icons.plane_takeoff}/>"Make a flight"
       </button>
@@ -57,7 +55,7 @@ view Away(title: Str) {
 }
 
 pub view BackToTheNight() {
-  <button class="way" on.click={router.push(address.of_flight(play.flight))}>
+  <button class="way" on.click={address.go_back_to_the_night()}>
     <Icon name={icons.moon}/>"Back to the night"
   </button>
 }
@@ -67,7 +65,7 @@ view NightButton(label: Str, icon: icons.Drawing, night: Night?) {
     class="ghost icon"
     aria-label={label}
     disabled={night is none}
-    on.click={if night is some(chosen) { play.open(Flight { night: chosen, number: 1 }) }}
+    on.click={if night is some(chosen) { address.open_flight(Flight { night: chosen, number: 1 }) }}
   >
     <Icon name={icon}/>
   </button>
@@ -80,8 +78,8 @@ view FlightButton(flight: Flight) {
     class="flight plain"
     class.cleared={@is_cleared}
     aria-label="{flight.time()} from {flight.origin()}{if @is_cleared { ", cleared" } else { "" }}"
-    aria-current={if flight == play.flight { "true" }}
-    on.click={play.open(flight)}
+    aria-current={if flight == address.flight { "true" }}
+    on.click={address.open_flight(flight)}
   >
     <b>{flight.time()}</b>
     <small>{flight.origin()}</small>

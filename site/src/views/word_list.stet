@@ -1,14 +1,15 @@
 // The selected traveler's words. It gives a lot away, so it stays shut until the player opens it.
 import icons { Icon }
+import ../address
+import ../crossing_off
 import ../hall
-import ../play
 import ./wording
 
 const cross_buttons: Str = ".word-list .cross"
 const crossed_words: Str = ".word-list .crossed-off .word"
 
 pub view WordList(who: Int) {
-  live choices = hall.scene.choices(who, hall.crosses)
+  live choices = hall.scene.choices(who, crossing_off.crosses)
   live name = wording.name(who)
 
   <details class="word-list">
@@ -26,7 +27,7 @@ pub view WordList(who: Int) {
         words={@choices.clashing}
       />
       // A maker can change a printed letter, so these can be written too.
-      if hall.is_making {
+      if address.screen is :draft {
         <Group kind="ruled-out" title="Ruled out by printed letters" words={@choices.ruled_out}/>
       } else if not @choices.ruled_out.is_empty() {
         <h2>"Ruled out by printed letters"</h2>
@@ -44,7 +45,7 @@ view Group(kind: Literal, title: Str, words: [Text]) {
     for word in words {
       <span class="choice">
         <ListButton kind="word" on.use={hall.write_word(word)}>{word}</ListButton>
-        if not hall.is_making {
+        if address.screen is not :draft {
           <ListButton kind="cross" aria-label="Cross off {word}" on.use={cross_off(word)}>
             <Icon name={icons.x}/>
           </ListButton>
@@ -74,12 +75,12 @@ view ListButton(kind: Literal, children: view(), on.use, ...button) {
 
 fn cross_off(word: Str) {
   pass_focus_on(cross_buttons, crossed_words)
-  play.cross_off(word)
+  crossing_off.cross_off(word)
 }
 
 fn bring_back(word: Str) {
   pass_focus_on(crossed_words, cross_buttons)
-  play.bring_back(word)
+  crossing_off.bring_back(word)
 }
 
 // The button that a key has pressed is about to go. The focus goes to the next that's like it, or

@@ -1,6 +1,6 @@
 // Words that several views use.
+import ../address
 import ../hall
-import ../play
 import ../rules/belt { Letter, Place }
 import ../rules/travelers { Interval }
 
@@ -12,8 +12,8 @@ const names: List<Text> = [
 // A number that picks a traveler's name and looks, so that each flight brings different people.
 // On a draft or a charter it goes by their mark, so that adding someone renames nobody.
 pub fn person(who: Int) -> Int {
-  if play.charter is none and not hall.is_making {
-    play.flight.index() * 7 + who
+  if address.screen is :nightly(flight) {
+    flight.index() * 7 + who
   } else {
     hall.scene.travelers[who].start
   }
