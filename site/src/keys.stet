@@ -4,23 +4,14 @@ import widgets/shortcuts { Command }
 import ./address
 import ./hall
 import ./rules/belt { letter_of }
+import ./rules/input { Input }
 
-pub type KeyAction =
-  | back
-  | forward
-  | previous_traveler
-  | next_traveler
-  | erase
-  | go_on
-  | undo
-  | redo
-
-pub const commands: List<Command<KeyAction>> = [
-  Command { id: :back, label: "Previous letter", keys: "left" },
-  Command { id: :forward, label: "Next letter", keys: "right" },
-  Command { id: :previous_traveler, label: "Previous traveler", keys: "up" },
-  Command { id: :next_traveler, label: "Next traveler", keys: "down" },
-  Command { id: :erase, label: "Erase", keys: "backspace" },
+pub const commands: List<Command<Input>> = [
+  Command { id: :step_cursor(-1), label: "Previous letter", keys: "left" },
+  Command { id: :step_cursor(1), label: "Next letter", keys: "right" },
+  Command { id: :turn_cursor(-1), label: "Previous traveler", keys: "up" },
+  Command { id: :turn_cursor(1), label: "Next traveler", keys: "down" },
+  Command { id: :backspace, label: "Erase", keys: "backspace" },
   Command { id: :go_on, label: "Next unfinished word, or run a finished belt", keys: "enter" },
   Command { id: :undo, label: "Undo", keys: "mod+z" },
   Command { id: :redo, label: "Redo", keys: "mod+shift+z" },
@@ -33,9 +24,9 @@ pub fn press(event: KeyEvent) {
   if event.key == "Enter" and is_on_a_control() { return }
 
   if @listener.press(event, commands) is some(wanted) {
-    perform(wanted)
+    hall.perform(wanted)
   } else if letter_of(event.key) is some(letter) and not (event.ctrl or event.meta or event.alt) {
-    hall.type_letter(letter)
+    hall.perform(:type_letter(letter))
   } else {
     return
   }
@@ -71,17 +62,4 @@ fn around_target(event: PointerEvent, selector: Str) -> Element? {
 // Enter belongs to any control that Tab can reach, for as long as that has the focus.
 fn is_on_a_control() -> Bool {
   Window.find("button:not([tabindex]), summary, a", "").any(((_, has_focus)) => has_focus)
-}
-
-fn perform(wanted: KeyAction) {
-  match wanted {
-    :back => hall.step_cursor(-1)
-    :forward => hall.step_cursor(1)
-    :previous_traveler => hall.turn_cursor(-1)
-    :next_traveler => hall.turn_cursor(1)
-    :erase => hall.backspace()
-    :go_on => hall.go_on()
-    :undo => hall.take_back()
-    :redo => hall.put_back()
-  }
 }

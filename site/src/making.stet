@@ -5,6 +5,7 @@ import ./rules/belt { Belt, Letter, Place, blank_belt }
 import ./rules/cursor { Cursor }
 import ./rules/draft { Draft }
 import ./rules/finder { Placing }
+import ./rules/input { Input }
 import ./rules/scene { Scene }
 import ./rules/travelers { Traveler }
 
@@ -39,9 +40,22 @@ task catch_up {
   @history.clear()
 }
 
-pub fn select(who: Int, position: Int = 0) { @spot = :in_word(Cursor { who, position }) }
+pub fn perform(input: Input) {
+  match input {
+    :select(at) => @spot = :in_word(at)
+    :pick_suitcase(picked) => pick_suitcase(picked)
+    :step_cursor(steps) => if edit @spot is :in_word(at) { at.step(@scene, steps) }
+    :turn_cursor(steps) => turn_cursor(steps)
+    :go_on => go_on()
+    :type_letter(letter) => type_letter(letter)
+    :backspace => backspace()
+    :write_word(word) => write_word(word)
+    :undo => take_back()
+    :redo => put_back()
+  }
+}
 
-pub fn pick_suitcase(picked: Place) {
+fn pick_suitcase(picked: Place) {
   if @draft.unread().has(picked) {
     @spot = :unread(picked)
   } else {
@@ -51,29 +65,25 @@ pub fn pick_suitcase(picked: Place) {
   }
 }
 
-pub fn step_cursor(steps: Int) {
-  if edit @spot is :in_word(at) { at.step(@scene, steps) }
-}
-
-pub fn turn_cursor(steps: Int) {
+fn turn_cursor(steps: Int) {
   if edit @spot is :in_word(at) { at.turn(@scene, steps) } else { @spot = first_spot() }
 }
 
-pub fn go_on() {
+fn go_on() {
   if edit @spot is :in_word(at) { at.turn_to_unsatisfied(@scene) } else { @spot = first_spot() }
 }
 
-pub fn type_letter(letter: Letter) {
+fn type_letter(letter: Letter) {
   var at = @cursor else return set_unread(letter)
   if reletter(at.type_letter(@unprinted, letter)) { @spot = :in_word(at) }
 }
 
-pub fn backspace() {
+fn backspace() {
   var at = @cursor else return set_unread(none)
   if reletter(at.backspace(@unprinted)) { @spot = :in_word(at) }
 }
 
-pub fn write_word(word: Str) {
+fn write_word(word: Str) {
   if @cursor is some(at) { reletter(at.traveler(@scene).write(word, @draft.letters)) }
 }
 
@@ -124,12 +134,12 @@ pub fn start_afresh() {
   if take_step(Draft()) { @spot = :nowhere }
 }
 
-pub fn take_back() {
+fn take_back() {
   var steps = copy @history, next = copy @draft
   if steps.undo(edit next) and advance(next) { @history = steps }
 }
 
-pub fn put_back() {
+fn put_back() {
   var steps = copy @history, next = copy @draft
   if steps.redo(edit next) and advance(next) { @history = steps }
 }
@@ -154,14 +164,14 @@ fn show(take next: Draft) {
   @draft = next
   match @spot {
     :in_word(at) if @draft.travelers.find_where(one => followed == one) is some(who) =>
-      select(who, position: at.position)
+      @spot = :in_word(Cursor { ..at, who })
     :unread(picked) => pick_suitcase(picked)
     else => @spot = first_spot()
   }
 }
 
 fn turn_to(traveler: Traveler) {
-  if @draft.travelers.find(traveler) is some(who) { select(who) }
+  if @draft.travelers.find(traveler) is some(who) { @spot = :in_word(Cursor { who }) }
 }
 
 fn first_spot() -> Spot {

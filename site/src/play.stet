@@ -3,9 +3,10 @@ import extra/undo { History }
 import ./address
 import ./motion
 import ./progress
-import ./rules/belt { Belt, Letter, Place, blank_belt }
+import ./rules/belt { Belt, Place, blank_belt }
 import ./rules/cursor { Cursor }
 import ./rules/game { Game }
+import ./rules/input { Input }
 import ./rules/retracing { Direction, retrace }
 import ./rules/running
 
@@ -22,7 +23,8 @@ pub live scene = @game.scene()
 pub live can_edit = not motion.is_running and not @game.is_won()
 pub live can_undo = retrace(@history, @game, :back) is not none
 pub live can_redo = retrace(@history, @game, :forward) is not none
-pub live traveler = @cursor.traveler(@scene)
+pub live place: Place? = if @can_edit { @cursor.place(@scene) } else { none }
+live traveler = @cursor.traveler(@scene)
 
 task catch_up {
   restart on progress.saved_game(@trip)
@@ -55,37 +57,24 @@ fn begin(take fresh: Game) {
   @history.clear()
 }
 
-pub fn select(who: Int, position: Int = 0) { @cursor = Cursor { who, position } }
-
-pub fn pick_suitcase(place: Place) { @cursor.pick(@scene, place) }
-
-pub fn step_cursor(steps: Int) { @cursor.step(@scene, steps) }
-
-pub fn turn_cursor(steps: Int) { @cursor.turn(@scene, steps) }
-
-pub fn go_on() {
-  if @game.is_ready() { run_belt() } else { @cursor.turn_to_unsatisfied(@scene) }
-}
-
-pub fn type_letter(letter: Letter) {
-  if @can_edit { reletter(@cursor.type_letter(@scene, letter)) }
-}
-
-pub fn backspace() {
-  if @can_edit { reletter(@cursor.backspace(@scene)) }
-}
-
-pub fn write_word(word: Str) {
-  if @can_edit { reletter(@traveler.write(word, @game.letters)) }
+pub fn perform(input: Input) {
+  match input {
+    :select(at) => @cursor = at
+    :pick_suitcase(picked) => @cursor.pick(@scene, picked)
+    :step_cursor(steps) => @cursor.step(@scene, steps)
+    :turn_cursor(steps) => @cursor.turn(@scene, steps)
+    :go_on => if @game.is_ready() { run_belt() } else { @cursor.turn_to_unsatisfied(@scene) }
+    :type_letter(letter) => if @can_edit { reletter(@cursor.type_letter(@scene, letter)) }
+    :backspace => if @can_edit { reletter(@cursor.backspace(@scene)) }
+    :write_word(word) => if @can_edit { reletter(@traveler.write(word, @game.letters)) }
+    :undo => go_through_history(:back)
+    :redo => go_through_history(:forward)
+  }
 }
 
 pub fn clear() {
   if @can_edit { reletter(blank_belt) }
 }
-
-pub fn take_back() { go_through_history(:back) }
-
-pub fn put_back() { go_through_history(:forward) }
 
 fn go_through_history(direction: Direction) {
   found = retrace(@history, @game, direction) else return
@@ -96,10 +85,10 @@ fn go_through_history(direction: Direction) {
 pub fn hint() {
   if not @can_edit { return }
   route = @traveler.route()
-  place = @game.place_to_hint(route[@cursor.position..] + route) else return
+  hinted = @game.place_to_hint(route[@cursor.position..] + route) else return
   var next = copy @game
-  next.print_hint(place)
-  advance(next, :hinted(place))
+  next.print_hint(hinted)
+  advance(next, :hinted(hinted))
 }
 
 fn reletter(letters: Belt) {

@@ -20,7 +20,11 @@ pub view TravelerCard(who: Int, traveler: Traveler) {
   live is_selected = hall.is_selected(who)
 
   <div class="traveler who-{who} {@mood.name}" class.selected={@is_selected}>
-    <button class="about plain" aria-pressed={@is_selected} on.click={hall.select(who)}>
+    <button
+      class="about plain"
+      aria-pressed={@is_selected}
+      on.click={hall.perform(:select(Cursor { who }))}
+    >
       <strong class="wish">{traveler.subject.wish}</strong>
       <small class="habit">
         "{@name} · every {wording.ordinal(traveler.interval)} from {traveler.start + 1}"
@@ -58,7 +62,7 @@ view Cell(at: Cursor, place: Int, reader: Str) {
     data-place={place + 1}
     aria-label="{reader}'s letter {at.position + 1}, on suitcase {place + 1}: {wording.letter_or(@letter, "blank")}"
     tabindex="-1"
-    on.click={hall.select(at.who, position: at.position)}
+    on.click={hall.perform(:select(at))}
   >
     {wording.letter_or(@letter, "")}
   </button>

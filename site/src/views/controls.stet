@@ -6,8 +6,8 @@ import ../sound
 
 pub view Controls() {
   <div class="controls">
-    <Tool label="Undo" icon={icons.undo_2} is_useful={play.can_undo} on.use={play.take_back()}/>
-    <Tool label="Redo" icon={icons.redo_2} is_useful={play.can_redo} on.use={play.put_back()}/>
+    <Tool label="Undo" icon={icons.undo_2} is_useful={play.can_undo} on.use={play.perform(:undo)}/>
+    <Tool label="Redo" icon={icons.redo_2} is_useful={play.can_redo} on.use={play.perform(:redo)}/>
     <Tool
       label="Clear the belt"
       icon={icons.eraser}

@@ -14,8 +14,18 @@ pub view DraftControls() {
   var is_finding = false
 
   <div class="controls">
-    <Tool label="Undo" icon={icons.undo_2} is_useful={making.can_undo} on.use={making.take_back()}/>
-    <Tool label="Redo" icon={icons.redo_2} is_useful={making.can_redo} on.use={making.put_back()}/>
+    <Tool
+      label="Undo"
+      icon={icons.undo_2}
+      is_useful={making.can_undo}
+      on.use={making.perform(:undo)}
+    />
+    <Tool
+      label="Redo"
+      icon={icons.redo_2}
+      is_useful={making.can_redo}
+      on.use={making.perform(:redo)}
+    />
     <PrintButton/>
     <button
       class="grow"

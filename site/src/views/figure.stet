@@ -1,6 +1,7 @@
 // A traveler who stands at their starting place, with a speech bubble.
 import ../hall
 import ../rules/belt { spell }
+import ../rules/cursor { Cursor }
 import ../rules/running
 import ../rules/travelers { Mood, Traveler }
 import ./ring
@@ -32,7 +33,7 @@ pub view WaitingTraveler(who: Int, traveler: Traveler) {
     class.gone={@has_left}
     role="presentation"
     aria-hidden="true"
-    on.click={hall.select(who)}
+    on.click={hall.perform(:select(Cursor { who }))}
   >
     <path
       class="mark"

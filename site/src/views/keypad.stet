@@ -12,11 +12,11 @@ pub view Keypad() {
     <div class="keys"><LetterKeys letters="QWERTYUIOP"/></div>
     <div class="keys middle"><LetterKeys letters="ASDFGHJKL"/></div>
     <div class="keys">
-      <button class="broad" class.primary={hall.is_ready} on.click={hall.go_on()}>
+      <button class="broad" class.primary={hall.is_ready} on.click={hall.perform(:go_on)}>
         if hall.is_ready { "Run" } else { "Next" }
       </button>
       <LetterKeys letters="ZXCVBNM"/>
-      <button class="broad" aria-label="Erase" on.click={hall.backspace()}>
+      <button class="broad" aria-label="Erase" on.click={hall.perform(:backspace)}>
         <Icon name={icons.delete}/>
       </button>
     </div>
@@ -25,6 +25,6 @@ pub view Keypad() {
 
 view LetterKeys(letters: Str) {
   for letter in letters.bytes {
-    <button on.click={hall.type_letter(Letter(letter))}>"{Char(letter)}"</button>
+    <button on.click={hall.perform(:type_letter(Letter(letter)))}>"{Char(letter)}"</button>
   }
 }

@@ -22,8 +22,8 @@ pub view Suitcase(place: Place) {
     aria-label="Suitcase {place + 1}"
     aria-description={wording.letter_or(@letter, "blank")}
     tabindex="-1"
-    on.click={hall.pick_suitcase(place)}
-    on.keydown.space.prevent={hall.pick_suitcase(place)}
+    on.click={hall.perform(:pick_suitcase(place))}
+    on.keydown.space.prevent={hall.perform(:pick_suitcase(place))}
   >
     <rect class="glow" x="-46" y="-38" width="92" height="76" rx="15"/>
     <path class="handle" d="M -13 -30 v -12 h 26 v 12"/>

@@ -44,7 +44,7 @@ view Group(kind: Literal, title: Str, words: [Text]) {
   <div class="words {kind}">
     for word in words {
       <span class="choice">
-        <ListButton kind="word" on.use={hall.write_word(word)}>{word}</ListButton>
+        <ListButton kind="word" on.use={hall.perform(:write_word(word))}>{word}</ListButton>
         if address.screen is not :draft {
           <ListButton kind="cross" aria-label="Cross off {word}" on.use={cross_off(word)}>
             <Icon name={icons.x}/>
