@@ -36,8 +36,8 @@ claim never uses play.hint except [Controls]
 claim never uses play.start_over except [Farewell]
 
 // Only the draft's own moves save it, and none of them saves a game.
-claim never uses progress.save_draft except [making.advance]
-claim never uses progress.save_game except [play.advance, play.start_over]
+claim never uses progress.save_draft except [making.save_and_show]
+claim never uses progress.save_game except [play.save_and_show, play.start_over]
 
 // Both of those go through the one write, which needs a change. Nothing else is stored but the
 // sound's setting.

@@ -75,84 +75,87 @@ fn go_on() {
 
 fn type_letter(letter: Letter) {
   var at = @cursor else return set_unread(letter)
-  if reletter(at.type_letter(@unprinted, letter)) { @spot = :in_word(at) }
+  next = draft_with(at.type_letter(@unprinted, letter))
+  if take_undoable_step(next) { @spot = :in_word(at) }
 }
 
 fn backspace() {
   var at = @cursor else return set_unread(none)
-  if reletter(at.backspace(@unprinted)) { @spot = :in_word(at) }
+  next = draft_with(at.backspace(@unprinted))
+  if take_undoable_step(next) { @spot = :in_word(at) }
 }
 
 fn write_word(word: Str) {
-  if @cursor is some(at) { reletter(at.traveler(@scene).write(word, @draft.letters)) }
+  at = @cursor else return
+  take_undoable_step(draft_with(at.traveler(@scene).write(word, @draft.letters)))
 }
 
 fn set_unread(letter: Letter?) {
   picked = @place else return
   var letters = copy @draft.letters
   letters[picked] = letter
-  reletter(letters)
+  take_undoable_step(draft_with(letters))
 }
 
-fn reletter(letters: Belt) -> ignorable Bool {
+fn draft_with(letters: Belt) -> Draft {
   var next = copy @draft
   next.reletter(letters)
-  take_step(next)
+  next
 }
 
 pub fn toggle_printed() {
   picked = @place else return
   var next = copy @draft
   next.toggle_printed(picked)
-  take_step(next)
+  take_undoable_step(next)
 }
 
 pub fn add(traveler: Traveler) {
   var next = copy @draft
-  if next.add(traveler) and take_step(next) { turn_to(traveler) }
+  if next.add(traveler) and take_undoable_step(next) { turn_to(traveler) }
 }
 
 pub fn add_found(found: Placing) {
   var next = copy @draft
-  if found.add_to(edit next) and take_step(next) { turn_to(found.traveler) }
+  if found.add_to(edit next) and take_undoable_step(next) { turn_to(found.traveler) }
 }
 
 // This takes a traveler, and not an index, since another tab may change the draft under the form.
 pub fn change(before: Traveler, after: Traveler) {
   who = @draft.travelers.find(before) else return
   var next = copy @draft
-  if next.change(who, after) and take_step(next) { turn_to(after) }
+  if next.change(who, after) and take_undoable_step(next) { turn_to(after) }
 }
 
 pub fn remove(who: Int) {
   var next = copy @draft
   next.remove(who)
-  take_step(next)
+  take_undoable_step(next)
 }
 
 pub fn start_afresh() {
-  if take_step(Draft()) { @spot = :nowhere }
+  if take_undoable_step(Draft()) { @spot = :nowhere }
 }
 
 fn take_back() {
   var steps = copy @history, next = copy @draft
-  if steps.undo(edit next) and advance(next) { @history = steps }
+  if steps.undo(edit next) and save_and_show(next) { @history = steps }
 }
 
 fn put_back() {
   var steps = copy @history, next = copy @draft
-  if steps.redo(edit next) and advance(next) { @history = steps }
+  if steps.redo(edit next) and save_and_show(next) { @history = steps }
 }
 
-fn take_step(take next: Draft) -> ignorable Bool {
+fn take_undoable_step(take next: Draft) -> ignorable Bool {
   before = copy @draft
-  if not advance(next) { return false }
+  if not save_and_show(next) { return false }
   if @draft != before { @history.record(before) }
   true
 }
 
-// Saves a change, and then shows it. Returns false if another tab got there first, as in play.
-fn advance(take next: Draft) -> Bool {
+// Returns false if another tab got there first, as in play.
+fn save_and_show(take next: Draft) -> Bool {
   if not progress.save_draft(@draft, next) { return false }
   if next != @draft { show(next) }
   true

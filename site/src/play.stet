@@ -64,21 +64,21 @@ pub fn perform(input: Input) {
     :step_cursor(steps) => @cursor.step(@scene, steps)
     :turn_cursor(steps) => @cursor.turn(@scene, steps)
     :go_on => if @game.is_ready() { run_belt() } else { @cursor.turn_to_unsatisfied(@scene) }
-    :type_letter(letter) => if @can_edit { reletter(@cursor.type_letter(@scene, letter)) }
-    :backspace => if @can_edit { reletter(@cursor.backspace(@scene)) }
-    :write_word(word) => if @can_edit { reletter(@traveler.write(word, @game.letters)) }
+    :type_letter(letter) => if @can_edit { take_undoable_step(@cursor.type_letter(@scene, letter)) }
+    :backspace => if @can_edit { take_undoable_step(@cursor.backspace(@scene)) }
+    :write_word(word) => if @can_edit { take_undoable_step(@traveler.write(word, @game.letters)) }
     :undo => go_through_history(:back)
     :redo => go_through_history(:forward)
   }
 }
 
 pub fn clear() {
-  if @can_edit { reletter(blank_belt) }
+  if @can_edit { take_undoable_step(blank_belt) }
 }
 
 fn go_through_history(direction: Direction) {
   found = retrace(@history, @game, direction) else return
-  if @can_edit and set_letters(found.letters) { @history = found.history }
+  if @can_edit and save_and_show(game_with(found.letters)) { @history = found.history }
 }
 
 // A hint isn't a step that can be undone, since it can't be unseen.
@@ -88,23 +88,23 @@ pub fn hint() {
   hinted = @game.place_to_hint(route[@cursor.position..] + route) else return
   var next = copy @game
   next.print_hint(hinted)
-  advance(next, :hinted(hinted))
+  save_and_show(next, other_news: :hinted(hinted))
 }
 
-fn reletter(letters: Belt) {
+fn take_undoable_step(letters: Belt) {
   before = copy @game.letters
-  if set_letters(letters) and @game.letters != before { @history.record(before) }
+  if save_and_show(game_with(letters)) and @game.letters != before { @history.record(before) }
 }
 
-fn set_letters(letters: Belt) -> ignorable Bool {
+fn game_with(letters: Belt) -> Game {
   var next = copy @game
   next.reletter(letters)
-  advance(next, :nothing)
+  next
 }
 
-// Saves a move, and then shows it. If another tab got there first, the move was made on a game that
-// has gone, so this returns false, and `catch_up` shows that tab's game instead.
-fn advance(take next: Game, other_news: News) -> ignorable Bool {
+// Returns false if another tab got there first. The move was then made on a game that has gone, and
+// `catch_up` shows that tab's game instead.
+fn save_and_show(take next: Game, other_news: News = :nothing) -> ignorable Bool {
   if not progress.save_game(@trip, @game, next) { return false }
   returned = @game.gone_home().filter(who => not next.is_home[who])
   @news = if returned.is_empty() { other_news } else { :came_back(returned) }
@@ -141,7 +141,7 @@ fn finish_run() {
   var next = copy @game
   next.send_home()
   left = next.gone_home().filter(who => not @game.is_home[who])
-  if advance(next, :ran(left)) and @game.is_home[@cursor.who] {
+  if save_and_show(next, other_news: :ran(left)) and @game.is_home[@cursor.who] {
     @cursor.turn_to_unsatisfied(@scene)
   }
 }
