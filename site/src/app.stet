@@ -1,5 +1,6 @@
 import widgets/tooltips { Tooltips }
 import ./address
+import ./focus
 import ./keys
 import ./making
 import ./play
@@ -48,12 +49,12 @@ with sound.Bells = sound.BrowserBells {}
 
 view Page() {
   <div
-    id="terminal"
+    id={focus.game_id}
     class="dark"
     tabindex="-1"
     on.keydown={keys.press(event)}
-    on.mouseup={keys.release_pointer(event)}
-    on.contextmenu={if event.button == 2 { keys.release_pointer(event) }}
+    on.mouseup={focus.release_pointer(event)}
+    on.contextmenu={focus.open_context_menu(event)}
   >
     <Header/>
     match address.screen {

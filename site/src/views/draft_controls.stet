@@ -1,6 +1,6 @@
 // The buttons for making a flight.
 import icons { Icon }
-import ../keys
+import ../focus
 import ../making
 import ../rules/draft { Draft }
 import ../rules/travelers { Traveler }
@@ -10,8 +10,8 @@ import ./word_finder { WordFinder }
 import ./wording
 
 pub view DraftControls() {
-  var is_adding = false
-  var is_finding = false
+  live adding = focus.modal()
+  live finding = focus.modal()
 
   <div class="controls">
     <Tool
@@ -27,29 +27,16 @@ pub view DraftControls() {
       on.use={making.perform(:redo)}
     />
     <PrintButton/>
-    <button
-      class="grow"
-      disabled={making.draft.is_full()}
-      on.click={
-        keys.keep_focus(event)
-        @is_adding = true
-      }
-    >
+    <button class="grow" disabled={making.draft.is_full()} on.click={@adding.open(event)}>
       <Icon name={icons.user_plus}/>"Add a traveler"
     </button>
-    <button
-      class="grow"
-      on.click={
-        keys.keep_focus(event)
-        @is_finding = true
-      }
-    >
+    <button class="grow" on.click={@finding.open(event)}>
       <Icon name={icons.search}/>"Find a word"
     </button>
   </div>
-  if @is_finding { <WordFinder on.close={@is_finding = false}/> }
-  if @is_adding {
-    <TravelerForm title="Add a traveler" on.close={@is_adding = false}/>
+  if @finding.is_open { <WordFinder modal={@finding}/> }
+  if @adding.is_open {
+    <TravelerForm title="Add a traveler" modal={@adding}/>
   }
 }
 
@@ -72,7 +59,10 @@ view PrintButton() {
 }
 
 pub view TravelerControls() {
-  var changing: (Text, Traveler)? = none
+  live changing = focus.modal()
+
+  // Who the form was opened for, since another tab may take them away meanwhile.
+  var chosen: (Text, Traveler)? = none
 
   <div class="row lesser">
     if making.cursor is some(cursor) {
@@ -80,8 +70,8 @@ pub view TravelerControls() {
       <button
         class="small"
         on.click={
-          keys.keep_focus(event)
-          @changing = (name, cursor.traveler(making.scene))
+          @chosen = (name, cursor.traveler(making.scene))
+          @changing.open(event)
         }
       >
         <Icon name={icons.pencil}/>"Change {name}"
@@ -94,7 +84,7 @@ pub view TravelerControls() {
       <Icon name={icons.eraser}/>"Start afresh"
     </button>
   </div>
-  if @changing is some((name, traveler)) {
-    <TravelerForm title="Change {name}" before={traveler} on.close={@changing = none}/>
+  if @changing.is_open and @chosen is some((name, traveler)) {
+    <TravelerForm title="Change {name}" before={traveler} modal={@changing}/>
   }
 }

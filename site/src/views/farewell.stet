@@ -2,6 +2,7 @@
 import icons { Icon }
 import ../address
 import ../crossing_off
+import ../focus
 import ../play
 import ../rules/flights { Flight }
 
@@ -12,9 +13,9 @@ pub view Farewell() {
     </Summary>
   } else {
     <Summary title="The charter is cleared">
-      <button class="primary" autofocus on.click={address.open_draft()}>
+      <WayOn on.use={address.open_draft()}>
         <Icon name={icons.plane_takeoff}/>"Make a flight"
-      </button>
+      </WayOn>
     </Summary>
   }
 }
@@ -37,13 +38,18 @@ view Summary(title: Str, children: view()) {
 view NextFlight(after: Flight) {
   live next = after.next()
 
-  <button class="primary" autofocus on.click={address.open_flight(@next)}>
+  <WayOn on.use={address.open_flight(@next)}>
     if @next.night == after.night {
       <Icon name={icons.plane_landing}/>"Next flight"
     } else {
       <Icon name={icons.moon}/>"Start night {@next.night}"
     }
-  </button>
+  </WayOn>
+}
+
+// This is the button that Enter presses on a cleared flight.
+view WayOn(children: view(), on.use) {
+  <button id={focus.way_on_id} class="primary" autofocus on.click={on.use()}>children()</button>
 }
 
 fn play_again() {

@@ -37,7 +37,8 @@ h1 :global(svg) { width: 1.2em; height: 1.2em }
   white-space: nowrap;
 }
 
-/* Otherwise the page wouldn't hear this click, and a cleared flight's Enter would be lost. */
+/* Otherwise `release_pointer` in focus.stet wouldn't hear this click, and a cleared flight's Enter
+   would be lost. */
 .nights button:disabled { pointer-events: none }
 
 h2.nights { margin: 0; padding: 0.45rem 0.9rem }

@@ -1,28 +1,23 @@
 import icons { Icon }
 import widgets/dialog { Dialog }
 import widgets/shortcuts
+import ../focus
 import ../keys
 
 pub view HelpButton() {
-  var is_open = false
+  live help = focus.modal()
 
-  <button
-    class="ghost small"
-    on.click={
-      keys.keep_focus(event)
-      @is_open = true
-    }
-  >
+  <button class="ghost small" on.click={@help.open(event)}>
     <Icon name={icons.circle_question_mark}/>"How to play"
   </button>
-  if @is_open {
-    <Dialog class="help" aria-label="How to play" on.close={@is_open = false}>
+  if @help.is_open {
+    <Dialog class="help" aria-label="How to play" on.close={@help.cancel()}>
       <h2 tabindex="-1" autofocus>"How to play"</h2>
       <Basics/>
       <FinerPoints/>
       <shortcuts.Sheet class="wide-only" commands={keys.commands}/>
       <div class="way-out">
-        <button class="primary" on.click={@is_open = false}>"Back to the belt"</button>
+        <button class="primary" on.click={@help.cancel()}>"Back to the belt"</button>
       </div>
     </Dialog>
   }

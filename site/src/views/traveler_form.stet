@@ -1,13 +1,13 @@
 // Asks for a traveler's subject and route, to add someone or to change them.
 import widgets/dialog { Dialog }
-import ../keys
+import ../focus
 import ../making
 import ../rules/belt { Place, all_places }
 import ../rules/subjects { Subject }
 import ../rules/travelers { Traveler }
 import ./wording
 
-pub view TravelerForm(title: Str, before: Traveler? = none, on.close) {
+pub view TravelerForm(title: Str, modal: focus.modal, before: Traveler? = none) {
   var wanted = before else newcomer()
 
   fn is_free(mark: Place) -> Bool {
@@ -19,11 +19,10 @@ pub view TravelerForm(title: Str, before: Traveler? = none, on.close) {
 
   fn finish() {
     if before is some(traveler) { making.change(traveler, @wanted) } else { making.add(@wanted) }
-    on.close()
-    keys.focus_the_game()
+    modal.finish()
   }
 
-  <Dialog aria-label={title} on.close={on.close()}>
+  <Dialog aria-label={title} on.close={modal.cancel()}>
     <h2>{title}</h2>
     <form on.submit={finish()}>
       <SubjectField subject={edit @wanted.subject}/>
@@ -53,7 +52,7 @@ pub view TravelerForm(title: Str, before: Traveler? = none, on.close) {
       </div>
       <p class="muted">"They'd read suitcases {wording.numbers_of(@wanted.route())}."</p>
       <footer>
-        <button type="button" on.click={on.close()}>"Cancel"</button>
+        <button type="button" on.click={modal.cancel()}>"Cancel"</button>
         <button class="primary" disabled={not is_free(@wanted.start)}>
           if before is none { "Add" } else { "Change" }
         </button>

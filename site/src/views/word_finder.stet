@@ -1,6 +1,6 @@
 // Lists the words that a new traveler could read on the draft.
 import widgets/dialog { Dialog }
-import ../keys
+import ../focus
 import ../making
 import ../rules/finder { Placing, find_words }
 import ../rules/subjects { Subject }
@@ -10,16 +10,15 @@ import ./wording
 // This outlasts the dialog, so that it's quick to undo a word and try the next.
 var subject = Subject.animal
 
-pub view WordFinder(on.close) {
+pub view WordFinder(modal: focus.modal) {
   live found = find_words(making.draft, @subject)
 
   fn choose(placing: Placing) {
     making.add_found(placing)
-    on.close()
-    keys.focus_the_game()
+    modal.finish()
   }
 
-  <Dialog class="finder" aria-label="Find a word" on.close={on.close()}>
+  <Dialog class="finder" aria-label="Find a word" on.close={modal.cancel()}>
     <h2>"Find a word"</h2>
     <SubjectField subject={edit @subject}/>
     <p role="status">
@@ -36,7 +35,7 @@ pub view WordFinder(on.close) {
         <button on.click={choose(placing)}><PlacedWord placing={placing}/></button>
       }
     </div>
-    <button on.click={on.close()}>"Back to the belt"</button>
+    <button on.click={modal.cancel()}>"Back to the belt"</button>
   </Dialog>
 }
 
