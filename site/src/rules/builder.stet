@@ -10,7 +10,7 @@ import ./travelers { Interval, Traveler }
 pub data Recipe { travelers: Size, printed: Size, short_words: Size, patience: Int }
 
 // A belt that's partly lettered, and the travelers whose words are on it so far.
-type Draft { travelers: List<Traveler> = [], entries: List<Entry> = [], belt: Belt = blank_belt }
+type Attempt { travelers: List<Traveler> = [], entries: List<Entry> = [], belt: Belt = blank_belt }
 type Entry { subject: Subject, word: Text }
 
 // A word's length, a position in it, and the letter there. With no letter, any word of that length.
@@ -20,34 +20,35 @@ const intervals: [Interval; 3] = [2, 3, 4]
 const printings_per_belt = 12
 const entries_by_clue = index_familiar_words()
 
-// Most drafts come to a dead end, and starting again is quicker than backing out of one.
+// Most attempts come to a dead end, and starting again is quicker than backing out of one.
 pub fn build(recipe: Recipe, edit rng: Rng) -> Puzzle {
   claim result.has_one_solution()
 
   loop {
-    draft = letter_belt(recipe, edit rng) else continue
-    printed = choose_printed(draft, recipe, edit rng) else continue
-    spec unsorted = draft.travelers
-    clockwise = draft.travelers.sorted_by(traveler => traveler.start)
-    built = Puzzle.of(clockwise, draft.belt, printed) else panic("the belt doesn't work")
+    attempt = letter_belt(recipe, edit rng) else continue
+    printed = choose_printed(attempt, recipe, edit rng) else continue
+    spec unsorted = attempt.travelers
+    clockwise = attempt.travelers.sorted_by(traveler => traveler.start)
+    built =
+      Puzzle.of_originals(clockwise, attempt.belt, printed) else panic("the belt doesn't work")
     proof the_words_settle_the_belt(built, unsorted)
     return built
   }
 }
 
-fn letter_belt(recipe: Recipe, edit rng: Rng) -> Draft? {
-  var draft = Draft {}
+fn letter_belt(recipe: Recipe, edit rng: Rng) -> Attempt? {
+  var attempt = Attempt {}
   first_interval = rng.below(intervals.size)
   for turn in 0..recipe.travelers {
     interval = intervals[(first_interval + turn) % intervals.size]
-    if not draft.add_traveler(interval, recipe, edit rng) { return none }
+    if not attempt.add_traveler(interval, recipe, edit rng) { return none }
   }
 
-  draft
+  attempt
 }
 
 // Returns false if no familiar word can be added at this interval.
-fn Draft.add_traveler(edit self, interval: Interval, recipe: Recipe, edit rng: Rng) -> Bool {
+fn Attempt.add_traveler(edit self, interval: Interval, recipe: Recipe, edit rng: Rng) -> Bool {
   var openings = @openings(interval, recipe)
   rng.shuffle(edit openings)
   for opening in openings {
@@ -64,7 +65,7 @@ fn Draft.add_traveler(edit self, interval: Interval, recipe: Recipe, edit rng: R
 
 // The routes that start where nobody stands yet. Their subject is a stand-in until a word is
 // chosen.
-fn Draft.openings(self, interval: Interval, recipe: Recipe) -> List<Traveler> {
+fn Attempt.openings(self, interval: Interval, recipe: Recipe) -> List<Traveler> {
   shortest = if @travelers.count(other => other.length == 3) < recipe.short_words { 3 } else { 4 }
   var found = List<Traveler>()
   for start in 0..place_count {
@@ -78,7 +79,7 @@ fn Draft.openings(self, interval: Interval, recipe: Recipe) -> List<Traveler> {
 }
 
 // The familiar words that fit a route, leaving out any word or subject that's already in use.
-fn Draft.entries_for(self, opening: Traveler) -> List<Entry> {
+fn Attempt.entries_for(self, opening: Traveler) -> List<Entry> {
   reading = opening.reading(@belt)
   position = reading.find_where(slot => slot is not none) else 0
   likely = entries_by_clue.get((opening.length, position, reading[position])) else return []
@@ -90,7 +91,7 @@ fn Draft.entries_for(self, opening: Traveler) -> List<Entry> {
 
 // A route has to cross the words so far, fill its share of the blanks, and leave a blank for each
 // traveler who's still to come. So the last one fills the belt.
-fn Draft.has_room_for(self, route: [Place], recipe: Recipe) -> Bool {
+fn Attempt.has_room_for(self, route: [Place], recipe: Recipe) -> Bool {
   to_come = recipe.travelers - @travelers.size - 1
   blanks = @belt.count(slot => slot is none)
   filled = route.count(place => @belt[place] is none)
@@ -100,20 +101,21 @@ fn Draft.has_room_for(self, route: [Place], recipe: Recipe) -> Bool {
 }
 
 // Picks letters to print that leave just one solution, and give nobody their whole word.
-fn choose_printed(draft: Draft, recipe: Recipe, edit rng: Rng) -> Belt? {
-  claim if result is some(chosen) { solver.has_no_second_solution(draft.travelers, chosen) }
+fn choose_printed(attempt: Attempt, recipe: Recipe, edit rng: Rng) -> Belt? {
+  claim if result is some(chosen) { solver.has_no_second_solution(attempt.travelers, chosen) }
 
   for _ in 0..printings_per_belt {
     var printed = blank_belt
-    for place in rng.sample(all_places, recipe.printed) { printed[place] = draft.belt[place] }
-    if draft.travelers.any(traveler => traveler.has_an_original(printed)) { continue }
-    if solver.has_one_solution(draft.travelers, printed, recipe.patience) { return printed }
+    for place in rng.sample(all_places, recipe.printed) { printed[place] = attempt.belt[place] }
+    if attempt.travelers.any(traveler => traveler.has_an_original(printed)) { continue }
+    if solver.has_one_solution(attempt.travelers, printed, recipe.patience) { return printed }
   }
 
   none
 }
 
-// A belt for seven takes thousands of drafts, which is too many to scan every word for each route.
+// A belt for seven takes thousands of attempts, which is too many to scan every word for each
+// route.
 fn index_familiar_words() -> Map<Clue, List<Entry>> {
   var index = Map<Clue, List<Entry>>()
   for subject in Subject.all {
@@ -132,12 +134,14 @@ fn index_familiar_words() -> Map<Clue, List<Entry>> {
 // Every suitcase has a reader, so two belts that read alike are the same belt.
 proof fn the_words_settle_the_belt(built: Puzzle, people: [Traveler]) {
   require is_permutation(people, built.travelers)
-  require solver.solves(built.solution, built.travelers, built.printed)
+  require solver.solves_by_originals(built.solution, built.travelers, built.printed)
   require solver.has_no_second_solution(people, built.printed)
   claim built.has_one_solution()
 
-  prove solver.solves(built.solution, people, built.printed)
+  prove solver.solves_by_originals(built.solution, people, built.printed)
   prove every finished: Belt {
-    if solver.solves(finished, built.travelers, built.printed) { finished == built.solution }
+    if solver.solves_by_originals(finished, built.travelers, built.printed) {
+      finished == built.solution
+    }
   }
 }

@@ -1,7 +1,7 @@
 // The five checks that a draft has to pass before it can be shared.
 import ./belt { Belt, Place, is_part_of, place_count, spell }
 import ./draft { Draft }
-import ./puzzle { works }
+import ./puzzle { solves_by_any_words }
 import ./travelers { Traveler, reads_a_word }
 
 part proofs/checks
@@ -28,7 +28,7 @@ pub spec fn passes_first_four(draft: Draft) -> Bool {
 
 pub spec fn passes_fifth(draft: Draft) -> Bool {
   every finished: Belt {
-    if works(finished, draft.travelers, draft.printed) { finished == draft.letters }
+    if solves_by_any_words(finished, draft.travelers, draft.printed) { finished == draft.letters }
   }
 }
 
@@ -56,7 +56,7 @@ pub fn first_fault(draft: Draft) -> Fault? {
   // The maker is never sent after a word that no solution has.
   claim if result is some(:could_read(who, word)) {
     any other: Belt {
-      works(other, draft.travelers, draft.printed)
+      solves_by_any_words(other, draft.travelers, draft.printed)
         and word == spell(draft.travelers[who].reading(other))
         and draft.travelers[who].reading(other) != draft.travelers[who].reading(draft.letters)
     }
@@ -73,10 +73,13 @@ pub fn first_fault(draft: Draft) -> Fault? {
 // Unlike the nightly solver, it counts added words and never gives up.
 fn another_solution(travelers: [Traveler], belt: Belt, known: Belt) -> Belt? {
   proved require blanks_have_readers(travelers, belt)
-  claim if result is some(found) { works(found, travelers, belt) and found != known }
+  claim if result is some(found) {
+    solves_by_any_words(found, travelers, belt) and found != known
+  }
+
   claim if result is none {
     every finished: Belt {
-      if works(finished, travelers, belt) { finished == known }
+      if solves_by_any_words(finished, travelers, belt) { finished == known }
     }
   }
 
@@ -88,7 +91,7 @@ fn another_solution(travelers: [Traveler], belt: Belt, known: Belt) -> Belt? {
   words = next.fitting_words(belt)
   for at, word in words {
     invariant every finished: Belt {
-      if works(finished, travelers, belt)
+      if solves_by_any_words(finished, travelers, belt)
           and any tried in words[..at] { next.fits(tried, finished) } {
         finished == known
       }

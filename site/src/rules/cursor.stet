@@ -49,9 +49,9 @@ pub fn Cursor.pick(edit self, scene: Scene, place: Place) {
   }
 }
 
-// Returns the belt with a letter typed at the cursor. Some people type a whole word and others
-// leave out what's printed. So on a printed letter, the same letter moves past it, and any other
-// goes on the next suitcase that isn't printed.
+// Returns the belt with a letter typed at the cursor. A word is typed whole, straight over the
+// letters that are there. On a printed letter, the same letter moves past it, and any other goes on
+// the word's next suitcase that isn't printed.
 pub fn Cursor.type_letter(edit self, scene: Scene, letter: Letter) -> Belt {
   spec here = (old self).place(scene)
   claim @who == old @who

@@ -17,7 +17,7 @@ fn after_keys(who: Int, keys: Str) -> Text {
   spell(cursor.traveler(game.scene()).reading(game.letters))
 }
 
-test "a word can be typed whole, or without its printed letters" {
+test "a word is typed whole, and a key that differs from a printed letter skips it" {
   expect after_keys(0, each("coral", "coa")) == "CORAL"
   expect after_keys(2, each("croatia", "roaia")) == "CROATIA"
 }

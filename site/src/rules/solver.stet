@@ -7,7 +7,7 @@ part proofs/solver
 type Search { solutions: Int = 0, words_tried: Int = 0 }
 
 // Whether `finished` keeps the letters that are on the belt, and reads everyone an original word.
-pub spec fn solves(finished: Belt, travelers: [Traveler], belt: Belt) -> Bool {
+pub spec fn solves_by_originals(finished: Belt, travelers: [Traveler], belt: Belt) -> Bool {
   is_part_of(belt, finished)
     and every traveler in travelers { reads_an_original(traveler, finished) }
 }
@@ -22,7 +22,7 @@ pub spec fn read_alike(one: Belt, other: Belt, travelers: [Traveler]) -> Bool {
 pub spec fn has_no_second_solution(travelers: [Traveler], belt: Belt) -> Bool {
   every one: Belt {
     every other: Belt {
-      if solves(one, travelers, belt) and solves(other, travelers, belt) {
+      if solves_by_originals(one, travelers, belt) and solves_by_originals(other, travelers, belt) {
         read_alike(one, other, travelers)
       }
     }

@@ -16,8 +16,8 @@ proof fn writing_a_word_settles_its_reader(
   require blanks_have_readers(travelers, belt)
   claim blanks_have_readers(others, written)
   claim every finished: Belt {
-    works(finished, others, written)
-      == (works(finished, travelers, belt) and next.fits(word, finished))
+    solves_by_any_words(finished, others, written)
+      == (solves_by_any_words(finished, travelers, belt) and next.fits(word, finished))
   }
 
   prove every i in 0..next.length { written[next.place(i)] == some(word[i]) }
@@ -28,7 +28,7 @@ proof fn writing_a_word_settles_its_reader(
   }
 
   prove every finished: Belt {
-    if works(finished, travelers, belt) and next.fits(word, finished) {
+    if solves_by_any_words(finished, travelers, belt) and next.fits(word, finished) {
       is_part_of(written, finished)
     }
   }
@@ -62,7 +62,7 @@ proof fn a_solution_uses_a_fitting_word(
   }
 
   claim every finished: Belt {
-    if works(finished, travelers, belt) {
+    if solves_by_any_words(finished, travelers, belt) {
       any word in words { next.fits(word, finished) }
     }
   }

@@ -11,8 +11,8 @@ spec fn Search.has_counted(self, count: Int, patience: Int) -> Bool {
 // How many different solutions there are among the two belts.
 spec fn Two.solutions(self, travelers: [Traveler], belt: Belt) -> Int {
   tally(
-    solves(@one, travelers, belt),
-    solves(@other, travelers, belt),
+    solves_by_originals(@one, travelers, belt),
+    solves_by_originals(@other, travelers, belt),
     read_alike(@one, @other, travelers),
   )
 }
@@ -26,8 +26,8 @@ spec fn Two.solutions_using(
   belt: Belt,
 ) -> Int {
   tally(
-    solves(@one, travelers, belt) and reads_one_of(reader, words, @one),
-    solves(@other, travelers, belt) and reads_one_of(reader, words, @other),
+    solves_by_originals(@one, travelers, belt) and reads_one_of(reader, words, @one),
+    solves_by_originals(@other, travelers, belt) and reads_one_of(reader, words, @other),
     read_alike(@one, @other, travelers),
   )
 }
@@ -46,8 +46,8 @@ proof fn only_the_unsatisfied_matter(travelers: [Traveler], unsatisfied: [Travel
   }
 
   claim every two: Two {
-    if solves(two.one, travelers, belt)
-        and solves(two.other, travelers, belt)
+    if solves_by_originals(two.one, travelers, belt)
+        and solves_by_originals(two.other, travelers, belt)
         and read_alike(two.one, two.other, unsatisfied) {
       read_alike(two.one, two.other, travelers)
     }
@@ -66,7 +66,7 @@ proof fn a_solution_uses_a_fitting_word(
   }
 
   claim every finished: Belt {
-    if solves(finished, travelers, belt) { reads_one_of(next, words, finished) }
+    if solves_by_originals(finished, travelers, belt) { reads_one_of(next, words, finished) }
   }
 }
 
@@ -81,8 +81,8 @@ proof fn writing_its_word_keeps_a_solution(
   require travelers.has(next) and every traveler in unsatisfied { travelers.has(traveler) }
   require word.size == next.length and written == next.write(word, belt)
   claim every finished: Belt {
-    if solves(finished, travelers, belt) and next.fits(word, finished) {
-      solves(finished, unsatisfied, written)
+    if solves_by_originals(finished, travelers, belt) and next.fits(word, finished) {
+      solves_by_originals(finished, unsatisfied, written)
     }
   }
 }
