@@ -1,11 +1,10 @@
-// What the browser remembers between visits. Nothing here changes the screen. The game and the
-// draft each have a `catch_up` task, which watches its entry and shows what another tab has saved
-// there.
+// What the browser remembers between visits. Nothing here changes the screen. play.stet and
+// making.stet each have a `catch_up` task, which shows what another tab has saved.
 import storage
 import ./rules/draft { Draft }
 import ./rules/flights { Flight }
 import ./rules/game { Game }
-import ./rules/progress { Change, Entry, Progress, Unsaved, parse_progress }
+import ./rules/progress { Change, SavedWork, Progress, Unsaved, parse_progress }
 import ./rules/puzzle { Puzzle }
 import ./rules/saved { SavedGame, Trip }
 
@@ -35,16 +34,16 @@ pub fn save_game(trip: Trip, before: Game, after: Game) -> Bool { save(:game(tri
 
 pub fn save_draft(before: Draft, after: Draft) -> Bool { save(:draft(before, after)) }
 
-// Returns false, and drops the change, if another tab has replaced its entry since this one last
-// heard. This tab has heard by then, so it catches up before the page is next drawn.
+// Returns false, and drops the change, if another tab has saved the same game or the draft since
+// this one last heard. This tab has heard by then, so it catches up before the page is next drawn.
 fn save(change: Change) -> Bool {
-  last_heard = @known.entry_for(change)
+  last_heard = @known.replaced_by(change)
   if not change.is_idle() { return write(change, last_heard) }
   read_again()
-  @known.entry_for(change) == last_heard
+  @known.replaced_by(change) == last_heard
 }
 
-fn write(change: Change, last_heard: Entry) -> Bool {
+fn write(change: Change, last_heard: SavedWork) -> Bool {
   // Any write can cost another tab the work that it couldn't save, so it takes a real change.
   proved require match change {
     :game(_, before, after) => after != before
@@ -53,7 +52,7 @@ fn write(change: Change, last_heard: Entry) -> Bool {
 
   retry_unsaved()
   was_up_to_date = @stored.change(it => {
-    if it.entry_for(change) != last_heard { return false }
+    if it.replaced_by(change) != last_heard { return false }
     it.apply(change)
     true
   })

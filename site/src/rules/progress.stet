@@ -59,10 +59,9 @@ pub fn Change.is_idle(self) -> Bool {
 }
 
 // One game or the draft, as it's saved.
-pub type Entry = game(SavedGame) | draft(Draft)
+pub type SavedWork = game(SavedGame) | draft(Draft)
 
-// The entry that a change would replace.
-pub fn Progress.entry_for(self, change: Change) -> Entry {
+pub fn Progress.replaced_by(self, change: Change) -> SavedWork {
   match change {
     :game(trip, _, _) => :game(@game_of(trip))
     :draft(_, _) => :draft(@draft_or_empty())
